@@ -1,0 +1,17 @@
+# Notes
+
+## Open questions about the spec
+- **Does "fill as many requirements as possible" count whole skills, or single pieces?** The survey does both, since the two never conflict: it completes as many skills as it can, and then fills as many of the remaining places as it can.
+- **Does "how often one piece may be reused" include the first use?** The option is called `--max-uses`, and it does: 1 means no reuse. One limit covers every piece.
+- **How is a blank form recognized?** The coordinator supplies the blanks, and a file is untouched if it has exactly the same bytes. A blank that an editor saved again with different bytes counts as evidence.
+- **May a link lead out of the portfolio?** Only into a folder that the coordinator names, since the apprentice makes the links and the coordinator's rights follow them.
+- **Are hidden files evidence?** No. Names that start with a dot, such as .DS_Store and editors' lock files, are listed but not counted.
+
+## Rules that must always hold
+1. The same contents count as one piece, however many names, copies or links they have.
+2. An untouched blank form never counts as evidence.
+3. A piece only serves skills that it was filed under, never serves one twice, and never exceeds the reuse limit.
+4. Nobody is told that they're short of evidence when some allocation would fill every requirement.
+5. A group that's said to compete really has too little evidence, and every short skill is in one.
+6. Whatever couldn't be read is named beside the shortfall that it might explain.
+7. The survey never changes the portfolio.
