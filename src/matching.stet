@@ -1,0 +1,148 @@
+// Gives pieces to skills one skill at a time, by augmenting paths. A skill may have a piece swapped
+// for another to make room, but it never ends up with fewer. So the order in which skills are
+// filled is their priority, and any order fills the same, greatest, number of places.
+import graph
+import ./problem { MaxUses, Problem }
+
+// `taker` would like `piece`, which another skill would have to give up.
+data Request { taker: Size, piece: Size }
+
+pub type Matching {
+  pub readonly needs: List<Size>,
+  pub readonly served: List<List<Size>>,  // for each piece, the skills that it serves
+  pub readonly given: List<Size>,         // for each skill, how many pieces it has
+  pub readonly steps: Int = 0,            // how many times a piece has been looked at
+  candidates: List<List<Size>>,           // for each skill, the pieces that were filed under it
+  max_uses: MaxUses,
+  // A search marks what it reaches with its own number, so that nothing has to be cleared.
+  search: Int = 0,
+  skill_marks: List<Int>,
+  piece_marks: List<Int>,
+  requests: List<Request>,  // for each marked skill, what it was asked to give up
+}
+
+// Starts with nothing given.
+pub fn Matching.new(problem: Problem) -> Matching {
+  skill_count = problem.needs.size
+  piece_count = problem.filed.size
+  var candidates = List.filled(skill_count, List<Size>())
+  for piece, skills in problem.filed {
+    for skill in skills { candidates[skill].push(piece) }
+  }
+
+  // Trying the least shared pieces first avoids most swaps, and most reuse.
+  for edit pieces in candidates { pieces.sort_by(piece => problem.filed[piece].size) }
+
+  Matching {
+    needs: problem.needs,
+    served: List.filled(piece_count, List<Size>()),
+    given: List.filled(skill_count, 0),
+    candidates,
+    max_uses: problem.max_uses,
+    skill_marks: List.filled(skill_count, 0),
+    piece_marks: List.filled(piece_count, 0),
+    requests: List.filled(skill_count, Request { taker: 0, piece: 0 }),
+  }
+}
+
+pub fn Matching.is_met(self, skill: Size) -> Bool { @given[skill] == @needs[skill] }
+
+// Gives the skill as much of its need as it can have without any other skill losing out.
+pub fn Matching.fill(edit self, skill: Size) {
+  @steps += 1
+  for piece in @candidates[skill] {
+    if @given[skill] == @needs[skill] { return }
+    @steps += 1
+    if @served[piece].size < @max_uses and not @served[piece].has(skill) {
+      @served[piece].push(skill)
+      @given[skill] += 1
+    }
+  }
+
+  while not @is_met(skill) {
+    last = @find_room(skill) else return
+    @pass_along(last, skill)
+  }
+}
+
+// Takes back all of the skill's pieces.
+pub fn Matching.release(edit self, skill: Size) {
+  @steps += @candidates[skill].size
+  for piece in @candidates[skill] { @served[piece].retain(other => other != skill) }
+  @given[skill] = 0
+}
+
+// Searches breadth first for a chain of swaps that would free a piece for `start`. Returns the
+// chain's last request, which is for a piece that has a use to spare.
+fn Matching.find_room(edit self, start: Size) -> Request? {
+  @search += 1
+  @skill_marks[start] = @search
+  var queue: List<Size> = [start], next = 0
+  while next < queue.size {
+    taker = queue[next]
+    next += 1
+    for piece in @candidates[taker] {
+      @steps += 1
+      if @piece_marks[piece] == @search or @served[piece].has(taker) { continue }
+      if @served[piece].size < @max_uses { return Request { taker, piece } }
+
+      @piece_marks[piece] = @search
+      for holder in @served[piece] {
+        if @skill_marks[holder] == @search { continue }
+        @skill_marks[holder] = @search
+        @requests[holder] = Request { taker, piece }
+        queue.push(holder)
+      }
+    }
+  }
+
+  none
+}
+
+// Grants each request in the chain that `find_room` just found, from its end back to `start`.
+fn Matching.pass_along(edit self, last: Request, start: Size) {
+  var request = last
+  loop {
+    taker = request.taker
+    @served[request.piece].push(taker)
+    if taker == start { break }
+
+    request = @requests[taker]
+    @served[request.piece].retain(holder => holder != taker)
+  }
+
+  @given[start] += 1
+}
+
+// Groups each short skill among `filled` with the skills that hold pieces it could use, and with
+// those that hold pieces they could use, and so on. No skill in a group can gain a piece unless
+// another in that group loses one, and what one group does makes no difference to the others.
+//
+// Each of `filled` must have been filled, with nothing released since.
+pub fn Matching.competing_groups(edit self, filled: [Size]) -> List<List<Size>> {
+  var reached = filled.filter(skill => not @is_met(skill))
+  var positions = Map<Size, Size>(), rivals = graph.UnionFind.new(), next = 0
+  for position, skill in reached { positions[skill] = position }
+
+  while next < reached.size {
+    skill = reached[next]
+    for piece in @candidates[skill] {
+      if @served[piece].has(skill) { continue }
+      @steps += @served[piece].size
+      for holder in @served[piece] {
+        position = positions.get_or_insert(holder, reached.size)
+        if position == reached.size { reached.push(holder) }
+        _ = rivals.union(next, position)
+      }
+    }
+
+    next += 1
+  }
+
+  var groups = Map<Size, List<Size>>()
+  for skill in reached.sorted() {
+    groups.get_or_insert(rivals.find(positions[skill]), []).push(skill)
+  }
+
+  groups.values()
+}
