@@ -1,0 +1,82 @@
+// Allocates the pieces, and checks the answer before anyone sees it.
+import ./check
+import ./definitions {
+  fills_everything, given, given_to_group, is_allowed, is_starved, need_of_group,
+}
+import ./matching { Matching }
+import ./problem { Problem }
+
+pub data Allocation {
+  served: List<List<Size>>,  // for each piece, the skills that it serves
+  given: List<Size>,         // for each skill, how many pieces serve it
+  groups: List<List<Size>>,  // the groups of skills that compete for too little evidence
+}
+
+pub fn allocate(problem: Problem) -> Allocation {
+  claim is_allowed(problem, result.served)
+
+  // The counts are true, and every skill that's short is in a group.
+  claim result.given.size == problem.needs.size
+  claim every skill in 0..problem.needs.size {
+    result.given[skill] == given(result.served, skill)
+      and (result.given[skill] == problem.needs[skill]
+        or result.groups.any(group => group.has(skill)))
+  }
+
+  // Each group has less than it needs, and no other allocation would give it more.
+  claim every group in result.groups {
+    given_to_group(result.served, group) < need_of_group(problem, group)
+  }
+
+  claim every other: List<List<Size>> {
+    if is_allowed(problem, other) {
+      every group in result.groups {
+        given_to_group(other, group) <= given_to_group(result.served, group)
+      }
+    }
+  }
+
+  // Nobody passes without enough evidence, and nobody is short who could have passed.
+  claim if result.groups.is_empty() { fills_everything(problem, result.served) }
+  claim every other: List<List<Size>> {
+    if is_allowed(problem, other) and fills_everything(problem, other) { result.groups.is_empty() }
+  }
+
+  allocation = propose(problem)
+  if not is_right(problem, allocation) { panic("the allocation failed its check") }
+
+  prove every other: List<List<Size>> {
+    every group in allocation.groups {
+      if is_allowed(problem, other) {
+        given_to_group(other, group) <= given_to_group(allocation.served, group)
+          and not fills_everything(problem, other)
+      }
+    }
+  } by {
+    definitions.starved_group_stays_short(problem, allocation.served, group, other)
+  }
+
+  allocation
+}
+
+fn propose(problem: Problem) -> Allocation {
+  skills: List<Size> = List.filled_by(problem.needs.size, skill => skill)
+  var matching = Matching(problem)
+  for skill in skills { matching.fill(skill) }
+
+  groups = matching.competing_groups(skills)
+  Allocation { served: matching.served, given: matching.given, groups }
+}
+
+fn is_right(problem: Problem, allocation: Allocation) -> Bool {
+  if not check.is_allowed(problem, allocation.served) { return false }
+  if allocation.given != check.tally(problem, allocation.served) { return false }
+  for skill, need in problem.needs {
+    if allocation.given[skill] > need { return false }
+    if allocation.given[skill] < need and not allocation.groups.any(group => group.has(skill)) {
+      return false
+    }
+  }
+
+  allocation.groups.all(group => check.is_starved(problem, allocation.served, group))
+}

@@ -1,0 +1,87 @@
+import random
+
+// The best that any allocation does, by each measure.
+data Best { places: Int = 0, skills_met: Int = 0 }
+
+// Tries every way to use each piece from `piece` on. This is the model, so it shares no code.
+fn try_everything(problem: Problem, piece: Int, counts: [Int], edit best: Best) {
+  if piece == problem.filed.size {
+    var places = 0, skills_met = 0
+    for skill, need in problem.needs {
+      places += min(counts[skill], need)
+      if counts[skill] >= need { skills_met += 1 }
+    }
+
+    best = Best { places: max(best.places, places), skills_met: max(best.skills_met, skills_met) }
+    return
+  }
+
+  skills = problem.filed[piece]
+  for subset in 0..(1 << skills.size) {
+    var next = copy counts, use_count = 0
+    for at, skill in skills {
+      if (subset >> at) % 2 == 0 { continue }
+      next[skill] += 1
+      use_count += 1
+    }
+
+    // Using a piece less than it could be never does better.
+    if use_count == min(skills.size, problem.max_uses) {
+      try_everything(problem, piece + 1, next, edit best)
+    }
+  }
+}
+
+fn small_problem(seed: u32) -> Problem {
+  var rng = random.new(Int(seed))
+  skill_count = 1 + rng.below(6)
+  var problem = Problem { needs: [], filed: [], max_uses: 1 + rng.below(2) }
+  for _ in 0..skill_count { problem.needs.push(rng.below(4)) }
+  for _ in 0..rng.below(8) {
+    var skills = List<Size>()
+    for _ in 0..=rng.below(4) { skills.push_unique(rng.below(skill_count)) }
+    problem.filed.push(skills)
+  }
+
+  problem
+}
+
+test "does as well as trying every allocation" (seed: u32) {
+  problem = small_problem(seed)
+  var best = Best {}
+  try_everything(problem, 0, List.filled(problem.needs.size, 0), edit best)
+
+  allocation = allocate(problem)
+  expect allocation.given.sum() == best.places
+  expect allocation.groups.is_empty() == (best.skills_met == problem.needs.size)
+  for skill in 0..problem.needs.size {
+    expect allocation.groups.count(group => group.has(skill)) <= 1
+  }
+}
+
+test "a skill with no evidence is a group by itself, and one that needs none is met" {
+  expect allocate(Problem { needs: [2, 0], filed: [], max_uses: 1 }).groups == [[0]]
+}
+
+test "needs too large to add up in an Int are still just short" {
+  needs: List<Size> = List.filled(200, 1 << 56)
+  skills: List<Size> = List.filled_by(200, skill => skill)
+  expect allocate(Problem { needs, filed: [skills], max_uses: 1 }).groups == [skills]
+}
+
+test "the check refuses wrong answers" {
+  problem = Problem { needs: [1, 2], filed: [[0, 1], [1]], max_uses: 1 }
+  right = Allocation { served: [[0], [1]], given: [1, 1], groups: [[0, 1]] }
+  expect is_right(problem, right)
+
+  wrong = each(
+    Allocation { served: [[0, 1], [1]], given: [1, 2], groups: [] },  // over the limit
+    Allocation { ..right, served: [[1], [0]] },                       // not filed there
+    Allocation { ..right, served: [[0], []], given: [1, 0] },         // a piece is wasted
+    Allocation { ..right, given: [1, 2], groups: [] },                // miscounted
+    Allocation { ..right, groups: [] },                               // a shortfall is hidden
+    Allocation { ..right, groups: [[1]] },                            // enough for that group
+  )
+
+  expect not is_right(problem, wrong)
+}
