@@ -5,14 +5,18 @@ import ./definitions {
 }
 import ./matching { Matching }
 import ./problem { Problem }
+import ./search
 
 pub data Allocation {
-  served: List<List<Size>>,  // for each piece, the skills that it serves
-  given: List<Size>,         // for each skill, how many pieces serve it
-  groups: List<List<Size>>,  // the groups of skills that compete for too little evidence
+  served: List<List<Size>>,     // for each piece, the skills that it serves
+  given: List<Size>,            // for each skill, how many pieces serve it
+  groups: List<List<Size>>,     // the groups of skills that compete for too little evidence
+  completes_most: Bool = true,  // false if another allocation might complete more skills
 }
 
-pub fn allocate(problem: Problem) -> Allocation {
+// Completes as many skills as it can find a way to in about `max_steps`, and then fills as many of
+// the other places as any allocation could. The claims hold however early the search stops.
+pub fn allocate(problem: Problem, max_steps: Int? = none) -> Allocation {
   claim is_allowed(problem, result.served)
 
   // The counts are true, and every skill that's short is in a group.
@@ -42,7 +46,7 @@ pub fn allocate(problem: Problem) -> Allocation {
     if is_allowed(problem, other) and fills_everything(problem, other) { result.groups.is_empty() }
   }
 
-  allocation = propose(problem)
+  allocation = propose(problem, max_steps)
   if not is_right(problem, allocation) { panic("the allocation failed its check") }
 
   prove every other: List<List<Size>> {
@@ -59,13 +63,19 @@ pub fn allocate(problem: Problem) -> Allocation {
   allocation
 }
 
-fn propose(problem: Problem) -> Allocation {
+fn propose(problem: Problem, max_steps: Int?) -> Allocation {
   skills: List<Size> = List.filled_by(problem.needs.size, skill => skill)
+  choice = search.most_skills(problem, max_steps)
   var matching = Matching(problem)
-  for skill in skills { matching.fill(skill) }
+  for skill in choice.skills + skills { matching.fill(skill) }
 
   groups = matching.competing_groups(skills)
-  Allocation { served: matching.served, given: matching.given, groups }
+  Allocation {
+    served: matching.served,
+    given: matching.given,
+    groups,
+    completes_most: choice.is_most,
+  }
 }
 
 fn is_right(problem: Problem, allocation: Allocation) -> Bool {

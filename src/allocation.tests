@@ -46,6 +46,12 @@ fn small_problem(seed: u32) -> Problem {
   problem
 }
 
+fn count_met(problem: Problem, allocation: Allocation) -> Int {
+  List
+    .filled_by(problem.needs.size, skill => Int(allocation.given[skill] == problem.needs[skill]))
+    .sum()
+}
+
 test "does as well as trying every allocation" (seed: u32) {
   problem = small_problem(seed)
   var best = Best {}
@@ -53,10 +59,23 @@ test "does as well as trying every allocation" (seed: u32) {
 
   allocation = allocate(problem)
   expect allocation.given.sum() == best.places
+  expect count_met(problem, allocation) == best.skills_met and allocation.completes_most
   expect allocation.groups.is_empty() == (best.skills_met == problem.needs.size)
   for skill in 0..problem.needs.size {
     expect allocation.groups.count(group => group.has(skill)) <= 1
   }
+}
+
+test "one skill is completed, rather than two left half done" {
+  expect allocate(Problem { needs: [3, 2], filed: [[0, 1], [0, 1]], max_uses: 1 }).given == [0, 2]
+}
+
+test "a search that's cut short says so, and still fills every place that it can" {
+  // Skill 0 would take a piece from each of the others.
+  problem = Problem { needs: [2, 2, 2], filed: [[0, 1], [0, 2], [1], [2]], max_uses: 1 }
+  hurried = allocate(problem, max_steps: 0)
+  expect hurried.given == [2, 1, 1] and not hurried.completes_most
+  expect allocate(problem).given == [0, 2, 2]
 }
 
 test "a skill with no evidence is a group by itself, and one that needs none is met" {

@@ -1,0 +1,128 @@
+// Chooses which skills to complete when they can't all be. That's NP-hard, since it includes set
+// packing, so this is a branch-and-bound search that can be told when to give up.
+//
+// The matching holds pieces for just the skills that the current branch has decided to complete.
+// A skill is `open` if the branch hasn't decided about it yet.
+import ./matching { Matching }
+import ./problem { Problem }
+
+// Skills that can all be completed together. `is_most` is false if the search gave up before it
+// had ruled out a longer list.
+pub data Choice { skills: List<Size>, is_most: Bool }
+
+// Open skills that can each be completed, but not all together. At most `bound` of them can be.
+data Contest { skills: List<Size>, bound: Int }
+
+// Open skills, divided into those that can be completed at no cost to the rest, and contests that
+// have no effect on each other.
+data Division { safe: List<Size>, contests: List<Contest> }
+
+type Search { matching: Matching, max_steps: Int?, has_given_up: Bool = false }
+
+// A bound adds up fractions of skills, in these units.
+const whole_skill = 1 << 20
+
+pub fn most_skills(problem: Problem, max_steps: Int?) -> Choice {
+  var search = Search { matching: Matching(problem), max_steps }
+  skills: List<Size> = List.filled_by(problem.needs.size, skill => skill)
+  division = search.divide(skills.sorted_by(skill => problem.needs[skill]))
+
+  var chosen = division.safe
+  for contest in division.contests {
+    greedy = search.first_that_fit(contest.skills)
+    chosen += search.best_of_contest(contest, to_beat: greedy.size) else greedy
+  }
+
+  Choice { skills: chosen, is_most: not search.has_given_up }
+}
+
+// Returns the most of the contest's skills that can be completed, if that's more than `to_beat`.
+fn Search.best_of_contest(edit self, contest: Contest, to_beat: Int) -> List<Size>? {
+  if contest.bound <= to_beat { return none }
+  if @max_steps is some(limit) and @matching.steps >= limit {
+    @has_given_up = true
+    return none
+  }
+
+  // Deciding about the neediest skill first, and trying without it, prunes far more than the
+  // reverse.
+  rest = contest.skills[..contest.skills.size - 1]
+  neediest = contest.skills[rest.size]
+  without_it = @best_of(rest, to_beat)
+  best_so_far = without_it?.size else to_beat
+  if contest.bound <= best_so_far { return without_it }
+
+  @matching.fill(neediest)
+  with_it = @best_of(rest, best_so_far - 1)
+  @matching.release(neediest)
+  if with_it is some(others) { others + [neediest] } else { without_it }
+}
+
+// The same, for any open skills.
+fn Search.best_of(edit self, open: [Size], to_beat: Int) -> List<Size>? {
+  division = @divide(open)
+  var chosen = division.safe, still_possible = division.contests.sum(contest => contest.bound)
+  for contest in division.contests {
+    still_possible -= contest.bound
+    chosen += try @best_of_contest(contest, to_beat - chosen.size - still_possible)
+  }
+
+  if chosen.size > to_beat { chosen } else { none }
+}
+
+// Leaves out the skills that can no longer be completed, and puts the smallest contest first.
+//
+// `open` has to be in order of need, and each contest keeps that order. A piece is worth the
+// largest fraction of a skill to the one that needs least, so filling in that order makes the sum
+// of the fractions as large as any allocation's, and that's the bound.
+fn Search.divide(edit self, open: [Size]) -> Division {
+  var possible = List<Size>()
+  for skill in open {
+    if @try_to_complete(skill) { possible.push(skill) }
+    @matching.release(skill)
+  }
+
+  for skill in possible { @matching.fill(skill) }
+  var group_of = Map<Size, Size>()
+  for number, group in @matching.competing_groups(possible) {
+    for skill in group { group_of[skill] = number }
+  }
+
+  var safe = List<Size>(), rivals = Map<Size, List<Size>>()
+  for skill in possible {
+    if group_of.get(skill) is some(number) {
+      rivals.get_or_insert(number, []).push(skill)
+    } else {
+      safe.push(skill)
+    }
+  }
+
+  contests = rivals.map((_, skills) => Contest {
+    skills,
+    bound: skills.sum(skill => @fraction_filled(skill)) / whole_skill,
+  })
+
+  for skill in possible { @matching.release(skill) }
+  Division { safe, contests: contests.sorted_by(contest => contest.skills.size) }
+}
+
+// This rounds up, so that a bound is never too low.
+fn Search.fraction_filled(self, skill: Size) -> Int {
+  (@matching.given[skill] * whole_skill).ceil_div(@matching.needs[skill])
+}
+
+// A quick answer, which is often the best: takes each skill in turn if it can still be completed.
+fn Search.first_that_fit(edit self, skills: [Size]) -> List<Size> {
+  var chosen = List<Size>()
+  for skill in skills {
+    if @try_to_complete(skill) { chosen.push(skill) } else { @matching.release(skill) }
+  }
+
+  for skill in chosen { @matching.release(skill) }
+  chosen
+}
+
+fn Search.try_to_complete(edit self, skill: Size) -> Bool {
+  @matching.fill(skill)
+  @matching.is_met(skill)
+}
