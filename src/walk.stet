@@ -1,0 +1,126 @@
+// Lists what's in a folder and below it, following links. It opens no file.
+import file_details
+import io
+import system { FsError }
+
+// Identifies a file or folder, whichever of its names or links it was reached by.
+pub data FileId { device: Int, inode: Int }
+
+// Why a name holds no evidence, or none that could be seen.
+pub type Omission =
+  | no_folder
+  | hidden
+  | empty
+  | special  // a pipe, a socket or a device
+  | link_to_top
+  | broken_link(target: Text)
+  | unreadable_link(target: Text, FsError)
+  | unreadable_folder(FsError)
+  | unreadable(FsError)
+
+pub type Found = file(FileId) | omitted(Omission)
+
+// `name` is relative to the top folder, as in `Welding/week 1/joint.jpg`.
+pub data Entry { name: Text, found: Found }
+
+// A folder that the coordinator named.
+pub type Tree { top: Path, id: FileId }
+
+type Visit = folder(FileId) | leaf(Found)
+
+pub fn FileId.of(stat: io.Stat) -> FileId { FileId { device: stat.device, inode: stat.inode } }
+
+// Whether there may be evidence behind this that the survey couldn't see.
+pub fn Omission.may_hide_evidence(self) -> Bool {
+  match self {
+    :hidden | :empty | :special | :link_to_top => false
+    :no_folder
+      | :broken_link(_)
+      | :unreadable_link(_, _)
+      | :unreadable_folder(_)
+      | :unreadable(_) => true
+  }
+}
+
+pub fn Tree.open(top: Path) -> Tree {
+  stat = io.stat(top) else fail io.error(top, :missing)
+  if stat.kind != :folder { fail io.error(top, :not_folder) }
+  Tree { top, id: FileId.of(stat) }
+}
+
+// Links may lead anywhere that package.stet allows, which is only to what the coordinator named.
+pub fn Tree.path_of(self, name: Str) -> Path {
+  (@top.inside(name) else panic("a name comes from a listing or a checked skill")).any_links()
+}
+
+// Returns the names directly in the top folder, apart from hidden ones.
+pub fn Tree.names(self) -> List<Text> { io.list_names(@top).filter(name => not is_hidden(name)) }
+
+pub fn Tree.is_folder(self, name: Str) -> Bool { @visit(name) is :folder(_) }
+
+// Returns all that's in one of the top folder's folders, or else the reason that it can't.
+pub fn Tree.walk_folder(self, name: Str) -> List<Entry> {
+  omission: Omission = match @visit(name) {
+    :folder(_) => return @walk([name])
+    :leaf(:file(_) | :omitted(:empty | :special | :unreadable(:missing))) => :no_folder
+    :leaf(:omitted(other)) => other
+  }
+
+  [Entry { name, found: :omitted(omission) }]
+}
+
+// Returns all that's at or below these names, sorted. A folder is listed once however many links
+// lead to it, which also ends any loop. Going breadth first gives it its shallowest name.
+pub fn Tree.walk(self, names: [Text]) -> List<Entry> {
+  var entries = List<Entry>(), listed = Set<FileId>(), waiting = Deque<Text>()
+  for name in names { waiting.push_back(name) }
+
+  while waiting.pop_front() is some(name) {
+    match @visit(name) {
+      :leaf(found) => entries.push(Entry { name, found })
+      :folder(id) => {
+        if listed.has(id) { continue }
+        children = io.list_names(@path_of(name)) catch e {
+          entries.push(Entry { name, found: :omitted(:unreadable_folder(e.reason)) })
+          continue
+        }
+
+        listed.add(id)
+        for child in children {
+          below = "{name}/{child}"
+          if is_hidden(child) {
+            entries.push(Entry { name: below, found: :omitted(:hidden) })
+          } else {
+            waiting.push_back(below)
+          }
+        }
+      }
+    }
+  }
+
+  entries.sorted_by(entry => entry.name[..])
+}
+
+fn Tree.visit(self, name: Str) -> Visit {
+  path = @path_of(name)
+  followed = io.stat(path) catch e { return :leaf(:omitted(explain(path, e.reason))) }
+  stat = followed else return :leaf(:omitted(explain(path, :missing)))
+  id = FileId.of(stat)
+  match stat.kind {
+    // Following this link would file the whole portfolio under one skill.
+    :folder if id == @id => :leaf(:omitted(:link_to_top))
+    :folder => :folder(id)
+    :file if stat.size == 0 => :leaf(:omitted(:empty))
+    :file => :leaf(:file(id))
+    :link | :pipe | :socket | :char_device | :block_device | :unknown => :leaf(:omitted(:special))
+  }
+}
+
+// Says why `path` couldn't be looked up, with its target if it's a link.
+fn explain(path: Path, reason: FsError) -> Omission {
+  written = file_details.link_target(path) catch _ { return :unreadable(reason) }
+  target = system.decode_file_name(written)
+  if reason == :missing { :broken_link(target) } else { :unreadable_link(target, reason) }
+}
+
+fn is_hidden(name: Str) -> Bool { name.starts_with(".") }
