@@ -1,0 +1,55 @@
+import system { FakeDisk }
+
+with Fs, Disk, FileInfo, FileControl = FakeDisk.new()
+
+fn contents_of_folder() -> List<Contents> {
+  tree = Tree.open("top")
+  read_each(tree, tree.walk_folder("a")).values()
+}
+
+test "a difference in the last byte of a long file is seen" {
+  long = "x".repeat(300_000)
+  for (name, end) in [("1", "a"), ("2", "b"), ("3", "a")] {
+    Fs.write_file("top/a/{name}", "{long}{end}")
+  }
+
+  [first, second, third] = contents_of_folder() else panic("there are three files")
+  expect first == :read(sha256.sha256("{long}a")) and first == third and first != second
+}
+
+test "a file with several names is read once" {
+  Fs.write_file("top/a/1", "report")
+  file_details.make_hard_link("top/a/1", "top/a/2")
+  expect contents_of_folder().size == 1
+}
+
+test "a file that can't be opened doesn't stop the others" {
+  Fs.write_file("top/a/1", "private")
+  Fs.write_file("top/a/2", "report")
+  file_details.chmod("top/a/1", 0)
+  expect contents_of_folder() == [:unreadable(:denied), :read(sha256.sha256("report"))]
+}
+
+test "a file that's replaced after the walk isn't mistaken for the one that was listed" {
+  Fs.write_file("top/a/1", "first")
+  tree = Tree.open("top")
+  entries = tree.walk_folder("a")
+  io.save("top/a/1", "second")
+  expect read_each(tree, entries).values() == [:unreadable(:changed)]
+}
+
+test "blank forms come from a file, or from all of a folder" {
+  Fs.write_file("forms/job", "Job:")
+  Fs.write_file("forms/old/job", "Task:")
+  expect blank_forms("forms/job") == [sha256.sha256("Job:")]
+  expect blank_forms("forms") == [sha256.sha256("Job:"), sha256.sha256("Task:")]
+}
+
+test "a blank form that can't be read is a failure" {
+  Fs.write_file("forms/old/job", "Task:")
+  expect blank_forms("nowhere") fails io.Error { reason: :missing, .. }
+  file_details.chmod("forms/old/job", 0)
+  expect blank_forms("forms") fails io.Error { reason: :denied, .. }
+  file_details.chmod("forms/old", 0)
+  expect blank_forms("forms") fails UnreadableBlank { why: :unreadable_folder(:denied), .. }
+}
