@@ -1,0 +1,161 @@
+// Words the result: a summary, then any shortfalls, and then what became of every file.
+import printf
+import ./allocation { Allocation }
+import ./check
+import ./survey { Item, Survey }
+import ./walk { Omission }
+
+pub fn report(survey: Survey, allocation: Allocation) -> Text {
+  var sections = [summary(survey, allocation)]
+    + allocation.groups.map(group => shortfall(survey, allocation, group))
+  for skill in 0..survey.skills.size { sections.push(skill_details(survey, allocation, skill)) }
+
+  // The apprentice chose the names, and mustn't be able to forge a line with one.
+  sections
+    .map(lines => lines.map(line => "{printf.replace_control_chars(line)}\n").join(""))
+    .join("\n")
+}
+
+fn summary(survey: Survey, allocation: Allocation) -> List<Text> {
+  problem = survey.problem
+  skills: List<Size> = List.filled_by(problem.needs.size, skill => skill)
+  met_count = skills.count(skill => allocation.given[skill] == problem.needs[skill])
+  var lines: List<Text> = [
+    "Skills with enough evidence: {met_count} of {skills.size}",
+    "Required places filled: {allocation.given.sum()} of {check.total_need(problem, skills)}",
+    "Separate pieces: {problem.filed.size}, each usable for {problem.max_uses.with_noun("skill", "skills")}",
+    "Blank forms supplied: {survey.blank_count}",
+  ]
+
+  if not survey.other_folders.is_empty() {
+    lines.push("Folders that match no skill: {survey.other_folders.join(", ")}")
+  }
+
+  if not allocation.completes_most {
+    lines.push("The search was cut short. No allocation fills more places, but one might complete")
+    lines.push("more skills. To find out, use --exhaustive.")
+  }
+
+  lines
+}
+
+fn shortfall(survey: Survey, allocation: Allocation, group: [Size]) -> List<Text> {
+  need = check.total_need(survey.problem, group)
+  supply = group.sum(skill => allocation.given[skill])
+  names = skill_names(survey, group)
+  var lines: List<Text> = if group.size == 1 {
+    [
+      "Shortfall of {need - supply}: {names}",
+      "  It needs {need}, and its evidence can supply {supply}.",
+    ]
+  } else {
+    [
+      "Shortfall of {need - supply}, in competing skills: {names}",
+      "  Together they need {need}, and their evidence can supply {supply}.",
+    ]
+  }
+
+  lines + contested_pieces(survey, group) + unseen_evidence(survey, group)
+}
+
+// Lists the pieces that more of the group want than the reuse limit allows.
+fn contested_pieces(survey: Survey, group: [Size]) -> List<Text> {
+  members = Set.of(group)
+  var lines = List<Text>(), seen = Set<Size>()
+  for skill in group {
+    for item in survey.skills[skill].items {
+      :piece(piece) = item.status else continue
+      if seen.has(piece) { continue }
+      seen.add(piece)
+
+      rivals = survey.problem.filed[piece].filter(rival => members.has(rival))
+      if rivals.size > survey.problem.max_uses {
+        lines.push(
+          row("contested", piece, "{item.name} (filed under {skill_names(survey, rivals)})")
+        )
+      }
+    }
+  }
+
+  lines
+}
+
+// Only what's in the group's own folders could change its supply.
+fn unseen_evidence(survey: Survey, group: [Size]) -> List<Text> {
+  var lines = List<Text>()
+  for skill in group {
+    for item in survey.skills[skill].items {
+      if item.status is :omitted(why) and why.may_hide_evidence() {
+        lines.push(omission_row(item.name, why))
+      }
+    }
+  }
+
+  if not lines.is_empty() {
+    lines.insert(0, "  There may be more evidence in what couldn't be read:")
+  }
+
+  lines
+}
+
+fn skill_details(survey: Survey, allocation: Allocation, skill: Size) -> List<Text> {
+  need = survey.problem.needs[skill]
+  given = allocation.given[skill]
+  verdict = if given == need { "enough" } else { "short by {need - given}" }
+  var lines: List<Text> = ["{survey.skills[skill].name}: {given} of {need}, {verdict}"]
+
+  var seen = Set<Size>()
+  for item in survey.skills[skill].items {
+    lines.push(match item.status {
+      :blank_form => row("blank form", none, item.name)
+      :omitted(why) => omission_row(item.name, why)
+      :piece(piece) if seen.has(piece) => row("duplicate", piece, item.name)
+      :piece(piece) => {
+        seen.add(piece)
+        piece_row(survey, allocation, skill, piece, item.name)
+      }
+    })
+  }
+
+  lines
+}
+
+fn piece_row(survey: Survey, allocation: Allocation, skill: Size, piece: Size, name: Str) -> Text {
+  served = allocation.served[piece].sorted()
+  if served.has(skill) { return row("counted", piece, name) }
+  if served.is_empty() { return row("spare", piece, name) }
+  row("elsewhere", piece, "{name} (serves {skill_names(survey, served)})")
+}
+
+fn omission_row(name: Str, why: Omission) -> Text {
+  row(
+    if why.may_hide_evidence() { "not read" } else { "ignored" },
+    none,
+    "{name} ({describe(why)})",
+  )
+}
+
+pub fn describe(why: Omission) -> Text {
+  match why {
+    :no_folder => "there's no such folder"
+    :hidden => "hidden"
+    :empty => "empty"
+    :special => "not an ordinary file"
+    :link_to_top => "a link to the whole portfolio"
+    :broken_link(target) => "a broken link to {target}"
+    :unreadable_link(target, :denied) => "a link to {target}, which is private or needs --linked"
+    :unreadable_link(target, :invalid) => "a link to {target}, which loops or is too long"
+    :unreadable_link(target, reason) => "a link to {target}: {reason}"
+    :unreadable_folder(reason) => "unreadable folder: {reason}"
+    :unreadable(reason) => "unreadable: {reason}"
+  }
+}
+
+fn row(label: Str, piece: Size?, text: Str) -> Text {
+  number = if piece is some(position) { "#{position + 1}" } else { "" }
+  "  {label.pad_end(10)} {number.pad_start(4)}  {text}"
+}
+
+fn skill_names(survey: Survey, skills: [Size]) -> Text {
+  skills.map(skill => survey.skills[skill].name).join(", ")
+}
