@@ -1,5 +1,5 @@
 // These tests run the real main on a simulated machine.
-import server/scenarios { CommandResult, run_command, start_command, write_file }
+import server/scenarios { CommandResult, main_host, run_command, start_command, write_file }
 
 const usual = "p --needs needs --blank form --max-uses"
 
@@ -59,6 +59,15 @@ test "allowing reuse ends that shortfall" with scenarios {
   })
 }
 
+test "an unreadable folder is noted beside the shortfall" with scenarios {
+  with_portfolio(() => {
+    main_host().edit_disk(disk => { disk.denied = ["p/Safety"] })
+    result = run_command("{usual} 2")
+    expect result.exit_code == 1
+    expect result.stdout.contains("what couldn't be read:\n  not read         Safety (unreadable")
+  })
+}
+
 fn refusal(message: Str) -> CommandResult {
   CommandResult { exit_code: 2, stderr: "evidence: {message}\n" }
 }
@@ -81,5 +90,62 @@ test "a report that can't be written gives no verdict" with scenarios {
     process = start_command("{usual} 2")
     process.close_output()
     expect process.wait_for_exit(1m) == 3
+  })
+}
+
+// There are few of each, so that generated portfolios have many copies.
+type Folder = a | b | c
+type Content = blank | empty | one | two | three | four
+type Need = Int where 0 <= it <= 3
+type Uses = Int where 1 <= it <= 3
+
+// The most places that can be filled, by König's theorem: the least, over every set of skills, of
+// what the set's evidence can supply and what the other skills need.
+fn most_places(files: [(Folder, Content)], needs: [Need], max_uses: Int) -> Int {
+  var least = needs.sum(need => Int(need))
+  for set in 0..8 {
+    inside = Folder.all.filter(folder => (set >> Int(folder)) % 2 == 1)
+    var places =
+      Folder.all.sum(folder => if inside.has(folder) { 0 } else { Int(needs[Int(folder)]) })
+    for content in [Content.one, :two, :three, :four] {
+      places += min(max_uses, inside.count(folder => files.has((folder, content))))
+    }
+
+    least = min(least, places)
+  }
+
+  least
+}
+
+test "any portfolio's report agrees with a model" (
+  files: List<(Folder, Content)>,
+  needs: [Need; 3],
+  max_uses: Uses,
+) with scenarios {
+  with_portfolio(() => {
+    write_file("needs", "a: {needs[0]}\nb: {needs[1]}\nc: {needs[2]}\n")
+    write_file("form", "blank")
+    for at, (folder, content) in files {
+      write_file(
+        "p/{folder.name}/{content.name}-{at}",
+        if content == :empty { "" } else { content.name },
+      )
+    }
+
+    result = run_command("{usual} {max_uses}")
+    places = most_places(files, needs, max_uses)
+    total = needs.sum(need => Int(need))
+    expect result.exit_code == Int(places < total)
+    expect result.stdout.contains("Required places filled: {places} of {total}\n")
+
+    // Each of these is a name without its number, such as a/two.
+    counted = result.stdout.lines()
+      .filter(line => line.starts_with("  counted"))
+      .map(line => line[19..].cut('-').0)
+    expect counted.size == places and Set.of(counted).size == places
+    for content in Content.all {
+      limit = if content is :blank | :empty { 0 } else { max_uses }
+      expect counted.count(name => name.ends_with(content.name)) <= limit
+    }
   })
 }

@@ -2,8 +2,83 @@
 # Runs the built program, $PROGRAM, on a real disk. It starts in an empty folder.
 set -eu
 
-mkdir -p p/a p/b
-echo report > p/a/1
-cp p/a/1 p/b/1
+# Runs a survey, saves its report in the file out, and checks its exit code.
+survey() {
+  expected_code=$1
+  shift
+  code=0
+  "$PROGRAM" --needs needs "$@" > out 2> err || code=$?
+  if [ "$code" != "$expected_code" ]; then
+    echo "$*: expected exit code $expected_code, but got $code: $(cat err out)"
+    exit 1
+  fi
+}
+
+expect_text() {
+  grep -qF -- "$1" out || { echo "expected '$1', but got: $(cat out)"; exit 1; }
+}
+
+snapshot() { ls -lRA --full-time p; }
+
+# One report under six names, among things that aren't evidence.
+mkdir -p p/a/week p/b p/photos forms camera
+echo 'Job:' > forms/job
+echo 'Job: boiler' > p/a/report
+cp p/a/report p/a/week/copy
+cp p/a/report "p/a/$(printf 'not\377utf8\nname')"
+ln p/a/report p/b/hard
+ln -s ../a/report p/b/relative
+ln -s "$PWD/p/a/report" p/b/absolute
+cp forms/job p/a/untouched
+ln -s ../../forms/job p/b/linked-form
+ln -s .. p/a/week/loop
+ln -s .. p/a/top
+ln -s gone p/b/broken
+mkfifo p/a/pipe
 printf 'a: 1\nb: 1\n' > needs
-"$PROGRAM" p --needs needs --max-uses 2 | grep -qx 'Skills with enough evidence: 2 of 2'
+
+snapshot > before
+survey 1 p --blank forms --max-uses 1
+expect_text 'Separate pieces: 1,'
+expect_text 'Shortfall of 1, in competing skills: a, b'
+expect_text 'Folders that match no skill: photos'
+expect_text 'blank form       b/linked-form'
+expect_text 'b/broken (a broken link to gone)'
+expect_text 'a/pipe (not an ordinary file)'
+[ "$(grep -c '^  duplicate' out)" = 4 ]
+survey 0 p --blank forms --max-uses 2
+snapshot | diff before -
+
+# A link may lead to a folder elsewhere in the portfolio, however the portfolio is named.
+echo joint > p/photos/joint.jpg
+ln -s ../photos p/b/photos
+ln -s p alias
+for name in p p/ "$PWD/p" alias camera/../p; do
+  survey 0 "$name" --blank forms/job --max-uses 1
+  expect_text 'b/photos/joint.jpg'
+done
+(cd p && "$PROGRAM" . --needs ../needs --blank ../forms --max-uses 1 > ../out)
+expect_text 'Separate pieces: 2,'
+rm p/b/photos
+
+# A link only leaves the portfolio for a folder that the coordinator names.
+echo gate > camera/gate.jpg
+ln -s "$PWD/camera/gate.jpg" p/b/gate.jpg
+ln -s /dev/zero p/b/endless
+survey 1 p --blank forms --max-uses 1
+expect_text 'camera/gate.jpg, which is private or needs --linked'
+survey 0 p --blank forms --max-uses 1 --linked camera
+rm p/b/gate.jpg p/b/endless
+
+# The blank forms may be kept in the portfolio.
+mv forms p/forms
+ln -sf ../forms/job p/b/linked-form
+survey 1 p --blank p/forms --max-uses 1
+expect_text 'blank form       b/linked-form'
+
+# Permissions don't stop root, but nobody can read a path that's this long.
+long=$(printf '%0200d' 0)
+mkdir -p "p/b/$(for _ in $(seq 25); do printf '%s/' "$long"; done)"
+survey 1 p --blank p/forms --max-uses 1
+expect_text "not read         b/$long/"
+rm -r "p/b/$long"
