@@ -35,7 +35,7 @@ table Outcome | exit_code: u8 {
   lost_output | 3
 }
 
-// This is a few seconds' work. Counting steps, and not time, gives the same report on any machine.
+// This is 5 to 20 seconds' work. Counting steps, and not time, gives one report on any machine.
 const search_steps = 500_000_000
 
 fn run(options: Options) -> Outcome {

@@ -1,0 +1,35 @@
+#!/bin/sh
+# Surveys far more than a real portfolio holds: 600 skills and 120,000 files.
+set -eu
+
+# The skills form a ring, and each has 100 pieces in common with the next. They need 120 each, so
+# five in a row can be completed, and then one has to go without.
+mkdir p
+(cd p && mkdir $(seq 0 599))
+awk 'BEGIN {
+  for (skill = 0; skill < 600; skill++) {
+    print skill ": 120" > "needs"
+    for (n = 0; n < 100; n++) {
+      for (step = 0; step < 2; step++) {
+        file = "p/" (skill + step) % 600 "/" skill "-" n
+        print "report " skill " " n > file
+        close(file)
+      }
+    }
+  }
+}'
+
+code=0
+"$PROGRAM" p --needs needs --max-uses 1 > out || code=$?
+[ "$code" = 1 ]
+
+cat > expected <<END
+Skills with enough evidence: 500 of 600
+Required places filled: 60000 of 72000
+Separate pieces: 60000, each usable for 1 skill
+Blank forms supplied: 0
+
+END
+head -n 5 out | diff expected -
+[ "$(grep -c '^Shortfall' out)" = 1 ]
+[ "$(grep -c '^  counted' out)" = 60000 ]
