@@ -12,6 +12,8 @@ pub type Contents = read(Digest) | unreadable(FsError)
 // A blank form that can't be read could be counted as evidence, so that stops the survey.
 pub data UnreadableBlank { path: Text, why: Omission }
 
+const empty_digest: Digest = sha256.sha256("")
+
 // Reads each file once, however many names it has, on all cores.
 pub fn read_each(tree: Tree, entries: [Entry]) -> Map<FileId, Contents> {
   var first_names = Map<FileId, Text>()
@@ -20,12 +22,15 @@ pub fn read_each(tree: Tree, entries: [Entry]) -> Map<FileId, Contents> {
   }
 
   Map.of_pairs(cores.map(first_names.entry_list(), file => {
-    contents: Contents = :read(digest_of(tree.path_of(file.value), file.key)) catch e {
-      :unreadable(e.reason)
-    }
-
-    (file.key, contents)
+    (file.key, contents_of(tree.path_of(file.value), file.key))
   }))
+}
+
+fn contents_of(path: Path, id: FileId) -> Contents {
+  digest = digest_of(path, id) catch e { return :unreadable(e.reason) }
+
+  // The walk leaves out empty files, so this one was emptied since, as it is when a save begins.
+  if digest == empty_digest { :unreadable(:changed) } else { :read(digest) }
 }
 
 // Returns the contents of a blank form, or of all those in a folder.

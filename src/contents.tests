@@ -38,6 +38,14 @@ test "a file that's replaced after the walk isn't mistaken for the one that was 
   expect read_each(tree, entries).values() == [:unreadable(:changed)]
 }
 
+test "a file that's emptied after the walk isn't evidence" {
+  Fs.write_file("top/a/1", "first")
+  tree = Tree.open("top")
+  entries = tree.walk_folder("a")
+  io.open_to_write("top/a/1").resize(0)
+  expect read_each(tree, entries).values() == [:unreadable(:changed)]
+}
+
 test "blank forms come from a file, or from all of a folder" {
   Fs.write_file("forms/job", "Job:")
   Fs.write_file("forms/old/job", "Task:")

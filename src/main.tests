@@ -1,4 +1,5 @@
 // These tests run the real main on a simulated machine.
+import sim
 import server/scenarios { CommandResult, main_host, run_command, start_command, write_file }
 
 const usual = "p --needs needs --blank form --max-uses"
@@ -68,6 +69,32 @@ test "an unreadable folder is noted beside the shortfall" with scenarios {
   })
 }
 
+test "every --blank is discounted, in whatever order they're given" with scenarios {
+  with_portfolio(() => {
+    write_file("forms/ladder", "ladder")
+    write_file("mask", "mask")
+    blanks = each("form --blank forms --blank mask", "mask --blank form --blank forms")
+    result = run_command("p --needs needs --max-uses 2 --blank {blanks}")
+    expect result.exit_code == 1 and result.stdout.contains("Blank forms supplied: 3\n")
+    expect result.stdout.lines().filter(line => line.starts_with("  blank form")).join("\n") == """
+        blank form       Welding/next job.txt
+        blank form       Safety/ladder.jpg
+        blank form       Safety/mask.jpg
+      """
+  })
+}
+
+test "the search goes past the quick answer, with or without --exhaustive" with scenarios {
+  with_portfolio(() => {
+    // Completing a, which comes first, would take a piece from each of the others.
+    write_file("needs", "a: 2\nb: 2\nc: 2\n")
+    for name in ["a/1", "a/2", "b/1", "b/3", "c/2", "c/4"] { write_file("p/{name}", name[2..]) }
+    result = run_command("{usual} 1{each("", " --exhaustive")}")
+    expect result.stdout.starts_with("Skills with enough evidence: 2 of 3\n")
+    expect result.exit_code == 1 and not result.stdout.contains("cut short")
+  })
+}
+
 fn refusal(message: Str) -> CommandResult {
   CommandResult { exit_code: 2, stderr: "evidence: {message}\n" }
 }
@@ -78,7 +105,16 @@ test "a mistake in what the coordinator supplies gives no verdict" with scenario
     expect run_command("p --needs x --max-uses 1") == refusal("x: no such file or folder")
     expect run_command("{usual} 1 --blank x") == refusal("x: no such file or folder")
     expect run_command("{usual} 1 --linked x") == refusal("x: no such file or folder")
+    expect run_command("{usual} 1 --linked form") == refusal("form: it isn't a folder")
     expect run_command("{usual} 0").exit_code == 2
+
+    write_file("forms/old/job", "Task:")
+    main_host().edit_disk(disk => { disk.denied = ["forms/old"] })
+    expect run_command("{usual} 1 --blank forms")
+      == refusal("can't read the blank form forms/old (unreadable: access is denied)")
+
+    write_file("needs", "# to do\n")
+    expect run_command("{usual} 1") == refusal("needs: no skills are listed")
 
     write_file("needs", "Brazing: 2\nBrazing: 1\n")
     expect run_command("{usual} 1") == refusal("needs:2: this skill is already listed")
@@ -147,5 +183,29 @@ test "any portfolio's report agrees with a model" (
       limit = if content is :blank | :empty { 0 } else { max_uses }
       expect counted.count(name => name.ends_with(content.name)) <= limit
     }
+  })
+}
+
+test "a copy that's emptied or overwritten at any point isn't another piece" with scenarios {
+  // These take several reads to get through, so a read can see part of each.
+  first = "x".repeat(300_000)
+  second = "y".repeat(300_000)
+  with_portfolio(() => {
+    write_file("needs", "a: 3")
+    for (name, text) in [("1", first), ("2", second), ("3", first)] {
+      write_file("p/a/{name}", text)
+    }
+
+    new_text = each("", second[..])
+    operation = each(1..=90)
+    (result, change) = sim.pause_at_file_operation(
+      operation,
+      1m,
+      () => run_command("{usual} 1"),
+      _ => write_file("p/a/3", new_text),
+    )
+
+    if operation == 90 { expect change is none }  // So no operation was left out.
+    expect result.exit_code == 1 and result.stdout.contains("Separate pieces: 2,")
   })
 }

@@ -30,6 +30,11 @@ type Visit = folder(FileId) | leaf(Found)
 
 pub fn FileId.of(stat: io.Stat) -> FileId { FileId { device: stat.device, inode: stat.inode } }
 
+// Two names get one id exactly when the system says that they're the same file.
+pub proof fn ids_tell_files_apart(a: io.Stat, b: io.Stat) {
+  claim (FileId.of(a) == FileId.of(b)) == a.is_same_file(b)
+}
+
 // Whether there may be evidence behind this that the survey couldn't see.
 pub fn Omission.may_hide_evidence(self) -> Bool {
   match self {

@@ -71,3 +71,11 @@ test "a skill's folder may be missing, or be a file" {
   name = each("file", "missing")
   expect listing(name) == [(name, :no_folder)]
 }
+
+test "files on two disks are different, even if they have one inode number" {
+  add_files(["a/1"])
+  stat = io.stat("top/a/1") else panic("it was just written")
+  expect FileId.of(io.Stat { ..stat, device: stat.device + 1 }) != FileId.of(stat)
+  expect FileId.of(io.Stat { ..stat, inode: stat.inode + 1 }) != FileId.of(stat)
+  expect FileId.of(io.Stat { ..stat, size: stat.size + 1 }) == FileId.of(stat)
+}

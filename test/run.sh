@@ -68,7 +68,19 @@ ln -s /dev/zero p/b/endless
 survey 1 p --blank forms --max-uses 1
 expect_text 'camera/gate.jpg, which is private or needs --linked'
 survey 0 p --blank forms --max-uses 1 --linked camera
-rm p/b/gate.jpg p/b/endless
+rm p/b/endless
+
+# Each --blank and --linked counts, and not just the first or the last.
+mkdir scanner
+echo scan > scanner/page
+ln -s "$PWD/scanner/page" p/b/page
+survey 0 p --blank forms --max-uses 1 --linked camera --linked scanner
+expect_text 'Separate pieces: 3,'
+survey 1 p --blank camera --blank forms --blank scanner/page --max-uses 1
+expect_text 'blank form       b/gate.jpg'
+expect_text 'blank form       b/linked-form'
+expect_text 'blank form       b/page'
+rm p/b/gate.jpg p/b/page
 
 # The blank forms may be kept in the portfolio.
 mv forms p/forms
