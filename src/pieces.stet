@@ -17,6 +17,9 @@ pub fn merge(filings: [Filing], blanks: Set<Digest>) -> Map<Digest, List<Size>> 
       or (result.get(filing.digest) is some(skills) and skills.has(filing.skill))
   }
 
+  // Every piece was filed under some skill, so none is made up.
+  claim every _, skills in result { not skills.is_empty() }
+
   // A piece has only the skills that it was filed under, and has each of them once.
   claim every digest, skills in result {
     every skill in skills { filings.has(Filing { skill, digest }) }

@@ -1,9 +1,9 @@
 // Works out what each name in each skill's folder is: a piece, a blank form, or neither.
-import ./contents
+import ./contents { Contents }
 import ./pieces { Digest, Filing }
 import ./problem { MaxUses, Problem }
 import ./requirements { Requirement }
-import ./walk { Omission, Tree }
+import ./walk { Entry, FileId, Found, Omission, Tree }
 
 pub type Status = piece(Size) | blank_form | omitted(Omission)
 pub data Item { name: Text, status: Status }
@@ -16,6 +16,9 @@ pub data Survey {
   other_folders: List<Text>,  // those that aren't named for any listed skill
 }
 
+// What's on the disk: the entries in each skill's folder, and the contents of those that are files.
+data Scan { folders: List<List<Entry>>, contents: Map<FileId, Contents> }
+
 pub fn survey(
   portfolio: Path,
   requirements: [Requirement],
@@ -26,40 +29,51 @@ pub fn survey(
   listed = Set.of(requirements.map(requirement => requirement.skill))
   other_folders = tree.names().filter(name => not listed.has(name) and tree.is_folder(name))
 
+  scan = scan_folders(tree, requirements)
+  merged = pieces.merge(scan.filings(), blanks)
+  skills = List.filled_by(requirements.size, skill => Skill {
+    name: requirements[skill].skill,
+    items: scan.folders[skill].map(entry => Item {
+      name: entry.name,
+      status: scan.status_of(entry.found, merged),
+    }),
+  })
+
+  needs = requirements.map(requirement => requirement.need)
+  problem = Problem { needs, filed: merged.values(), max_uses }
+  Survey { skills, problem, blank_count: blanks.size, other_folders }
+}
+
+fn scan_folders(tree: Tree, requirements: [Requirement]) -> Scan {
   folders = requirements.map(requirement => tree.walk_folder(requirement.skill))
   contents_by_file = contents.read_each(tree, folders.join([]))
+  Scan { folders, contents: contents_by_file }
+}
 
+fn Scan.filings(self) -> List<Filing> {
   var filings = List<Filing>()
-  for skill, entries in folders {
+  for skill, entries in @folders {
     for entry in entries {
-      if entry.found is :file(id) and contents_by_file[id] is :read(digest) {
+      if entry.found is :file(id) and @contents[id] is :read(digest) {
         filings.push(Filing { skill, digest })
       }
     }
   }
 
-  merged = pieces.merge(filings, blanks)
-  var positions = Map<Digest, Size>()
-  for position, digest in merged.keys() { positions[digest] = position }
+  filings
+}
 
-  var skills = List<Skill>()
-  for skill, entries in folders {
-    items = entries.map(entry => {
-      status: Status = match entry.found {
-        :omitted(why) => :omitted(why)
-        :file(id) => match contents_by_file[id] {
-          :unreadable(reason) => :omitted(:unreadable(reason))
-          :read(digest) => if blanks.has(digest) { :blank_form } else { :piece(positions[digest]) }
-        }
+// The merge has already decided what's a piece. The only files that it leaves out are blank forms.
+fn Scan.status_of(self, found: Found, merged: Map<Digest, List<Size>>) -> Status {
+  match found {
+    :omitted(why) => :omitted(why)
+    :file(id) => match @contents[id] {
+      :unreadable(reason) => :omitted(:unreadable(reason))
+      :read(digest) => if merged.position(digest) is some(piece) {
+        :piece(piece)
+      } else {
+        :blank_form
       }
-
-      Item { name: entry.name, status }
-    })
-
-    skills.push(Skill { name: requirements[skill].skill, items })
+    }
   }
-
-  needs = requirements.map(requirement => requirement.need)
-  problem = Problem { needs, filed: merged.values(), max_uses }
-  Survey { skills, problem, blank_count: blanks.size, other_folders }
 }
