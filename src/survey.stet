@@ -25,6 +25,26 @@ pub fn survey(
   blanks: Set<Digest>,
   max_uses: MaxUses,
 ) -> Survey {
+  // The allocation and the report get the coordinator's skills, needs and limit.
+  claim if succeeds {
+    result.problem.max_uses == max_uses
+      and result.problem.needs == requirements.map(requirement => requirement.need)
+      and result.skills.size == requirements.size
+      and every at, skill in result.skills { skill.name == requirements[at].skill }
+  }
+
+  // Rules 1 and 2, for what the scan found.
+  claim if succeeds {
+    last scan_folders returned scan and accounts_for_each_entry(result, scan, blanks)
+  }
+
+  claim if succeeds {
+    last scan_folders returned scan and merges_just_the_copies(result, scan)
+  }
+
+  // The allocation works from the same pieces that the report lists.
+  claim if succeeds { files_what_it_lists(result) }
+
   tree = Tree.open(portfolio)
   listed = Set.of(requirements.map(requirement => requirement.skill))
   other_folders = tree.names().filter(name => not listed.has(name) and tree.is_folder(name))
@@ -45,12 +65,31 @@ pub fn survey(
 }
 
 fn scan_folders(tree: Tree, requirements: [Requirement]) -> Scan {
+  // Each skill gets what's in its own folder.
+  claim result.folders.size == requirements.size
+  claim every skill, entries in result.folders {
+    any Tree.walk_folder(_, name) returned walked {
+      name == requirements[skill].skill and walked == entries
+    }
+  }
+
   folders = requirements.map(requirement => tree.walk_folder(requirement.skill))
   contents_by_file = contents.read_each(tree, folders.join([]))
   Scan { folders, contents: contents_by_file }
 }
 
 fn Scan.filings(self) -> List<Filing> {
+  claim every skill, entries in @folders {
+    every entry in entries {
+      if digest_of(self, entry) is some(digest) { result.has(Filing { skill, digest }) }
+    }
+  }
+
+  claim every filing in result {
+    filing.skill < @folders.size
+      and any entry in @folders[filing.skill] { digest_of(self, entry) == filing.digest }
+  }
+
   var filings = List<Filing>()
   for skill, entries in @folders {
     for entry in entries {
@@ -76,4 +115,82 @@ fn Scan.status_of(self, found: Found, merged: Map<Digest, List<Size>>) -> Status
       }
     }
   }
+}
+
+// The rest of this file has the terms that the claims use. None of it is run.
+
+// The entry's contents, if it's a file that could be read.
+spec fn digest_of(scan: Scan, entry: Entry) -> Digest? {
+  if entry.found is :file(id) and scan.contents.get(id) is some(:read(digest)) {
+    digest
+  } else {
+    none
+  }
+}
+
+// A file that was read is a blank form if it has a blank's contents, and otherwise a piece.
+// Anything else keeps the reason that it wasn't read.
+spec fn is_true_of(status: Status, scan: Scan, entry: Entry, blanks: Set<Digest>) -> Bool {
+  match status {
+    :piece(_) => digest_of(scan, entry) is some(digest) and not blanks.has(digest)
+    :blank_form => digest_of(scan, entry) is some(digest) and blanks.has(digest)
+    :omitted(why) => match entry.found {
+      :omitted(found_why) => why == found_why
+      :file(id) => scan.contents.get(id) is some(:unreadable(reason)) and why == :unreadable(reason)
+    }
+  }
+}
+
+// Each skill has one item for each of its folder's entries, with its name and its true status.
+spec fn accounts_for_each_entry(survey: Survey, scan: Scan, blanks: Set<Digest>) -> Bool {
+  survey.skills.size == scan.folders.size and every skill, entries in scan.folders {
+    survey.skills[skill].items.size == entries.size
+      and every at, item in survey.skills[skill].items {
+        item.name == entries[at].name and is_true_of(item.status, scan, entries[at], blanks)
+      }
+  }
+}
+
+// Two files are the same piece exactly when they have the same contents.
+spec fn merges_just_the_copies(survey: Survey, scan: Scan) -> Bool {
+  every one: Place {
+    every other: Place {
+      if piece_at(survey, one) is some(piece) and piece_at(survey, other) is some(other_piece) {
+        (piece == other_piece) == (digest_at(scan, one) == digest_at(scan, other))
+      }
+    }
+  }
+}
+
+// A position in one skill's items, or in its folder's entries.
+spec data Place { skill: Int, at: Int }
+
+spec fn piece_at(survey: Survey, place: Place) -> Size? {
+  skill = try survey.skills.get(place.skill)
+  item = try skill.items.get(place.at)
+  if item.status is :piece(piece) { piece } else { none }
+}
+
+spec fn digest_at(scan: Scan, place: Place) -> Digest? {
+  entries = try scan.folders.get(place.skill)
+  digest_of(scan, try entries.get(place.at))
+}
+
+// A piece is filed once under each skill that lists it, and under no other. Some skill lists it.
+spec fn files_what_it_lists(survey: Survey) -> Bool {
+  filed = survey.problem.filed
+  lists_only_filed = every skill, listed in survey.skills {
+    every item in listed.items {
+      if item.status is :piece(piece) { piece < filed.size and filed[piece].has(skill) }
+    }
+  }
+
+  files_only_listed = every piece, skills in filed {
+    not skills.is_empty() and skills.all_distinct(skill => skill) and every skill in skills {
+      skill < survey.skills.size
+        and any item in survey.skills[skill].items { item.status == :piece(piece) }
+    }
+  }
+
+  lists_only_filed and files_only_listed
 }
