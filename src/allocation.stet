@@ -1,7 +1,8 @@
 // Allocates the pieces, and checks the answer before anyone sees it.
 import ./check
 import ./definitions {
-  fills_everything, given, given_to_group, is_allowed, is_starved, need_of_group,
+  fills_everything, given, given_to_group, is_allowed, groups_each_shortfall_once, is_set_of_skills,
+  is_starved, need_of_group, places,
 }
 import ./matching { Matching }
 import ./problem { Problem }
@@ -19,13 +20,16 @@ pub data Allocation {
 pub fn allocate(problem: Problem, max_steps: Int? = none) -> Allocation {
   claim is_allowed(problem, result.served)
 
-  // The counts are true, and every skill that's short is in a group.
+  // The counts are true, and no allocation fills more places than they add up to.
   claim result.given.size == problem.needs.size
-  claim every skill in 0..problem.needs.size {
-    result.given[skill] == given(result.served, skill)
-      and (result.given[skill] == problem.needs[skill]
-        or result.groups.any(group => group.has(skill)))
+  claim every skill in 0..problem.needs.size { result.given[skill] == given(result.served, skill) }
+  claim every other: List<List<Size>> {
+    if is_allowed(problem, other) { places(problem, other) <= result.given.sum() }
   }
+
+  // Every skill that's short is in a group, and no shortfall is reported twice.
+  claim groups_each_shortfall_once(problem, result.served, result.groups)
+  claim every group in result.groups { is_set_of_skills(problem, group) }
 
   // Each group has less than it needs, and no other allocation would give it more.
   claim every group in result.groups {
@@ -49,6 +53,10 @@ pub fn allocate(problem: Problem, max_steps: Int? = none) -> Allocation {
   allocation = propose(problem, max_steps)
   if not is_right(problem, allocation) { panic("the allocation failed its check") }
 
+  // What the check has shown. Stating it keeps the proofs below quick.
+  prove groups_each_shortfall_once(problem, allocation.served, allocation.groups)
+  prove every group in allocation.groups { is_starved(problem, allocation.served, group) }
+
   prove every other: List<List<Size>> {
     every group in allocation.groups {
       if is_allowed(problem, other) {
@@ -58,6 +66,13 @@ pub fn allocate(problem: Problem, max_steps: Int? = none) -> Allocation {
     }
   } by {
     definitions.starved_group_stays_short(problem, allocation.served, group, other)
+  }
+
+  proof definitions.places_add_up(problem, allocation.served, allocation.given)
+  prove every other: List<List<Size>> {
+    if is_allowed(problem, other) { places(problem, other) <= places(problem, allocation.served) }
+  } by {
+    definitions.no_more_places(problem, allocation.served, allocation.groups, other)
   }
 
   allocation
@@ -82,10 +97,9 @@ fn is_right(problem: Problem, allocation: Allocation) -> Bool {
   if not check.is_allowed(problem, allocation.served) { return false }
   if allocation.given != check.tally(problem, allocation.served) { return false }
   for skill, need in problem.needs {
-    if allocation.given[skill] > need { return false }
-    if allocation.given[skill] < need and not allocation.groups.any(group => group.has(skill)) {
-      return false
-    }
+    group_count = allocation.groups.count(group => group.has(skill))
+    if allocation.given[skill] > need or group_count > 1 { return false }
+    if allocation.given[skill] < need and group_count == 0 { return false }
   }
 
   allocation.groups.all(group => check.is_starved(problem, allocation.served, group))

@@ -100,7 +100,25 @@ test "the check refuses wrong answers" {
     Allocation { ..right, given: [1, 2], groups: [] },                // miscounted
     Allocation { ..right, groups: [] },                               // a shortfall is hidden
     Allocation { ..right, groups: [[1]] },                            // enough for that group
+    Allocation { ..right, served: [[0]] },                            // a piece is missing
+    Allocation { ..right, groups: [[0, 1], [0, 1]] },                 // reported twice
+    Allocation { ..right, groups: [[0, 1, 1]] },                      // a member twice
+    Allocation { ..right, groups: [[0, 1, 2]] },                      // no such skill
   )
 
   expect not is_right(problem, wrong)
+}
+
+test "the check refuses groups that overlap, though each of them is starved" {
+  problem = Problem { needs: [1, 2], filed: [[0, 1]], max_uses: 1 }
+  right = Allocation { served: [[1]], given: [0, 1], groups: [[0, 1]] }
+  expect is_right(problem, right)
+  expect not is_right(problem, Allocation { ..right, groups: [[0, 1], [1]] })
+}
+
+test "the check refuses a piece that serves a skill twice, or one that has enough" {
+  problem = Problem { needs: [1], filed: [[0], [0]], max_uses: 2 }
+  expect is_right(problem, Allocation { served: [[0], []], given: [1], groups: [] })
+  expect not is_right(problem, Allocation { served: [[0, 0], []], given: [1], groups: [] })
+  expect not is_right(problem, Allocation { served: [[0], [0]], given: [2], groups: [] })
 }
