@@ -7,6 +7,7 @@ import ./definitions {
 import ./matching { Matching }
 import ./problem { Problem }
 import ./search
+import ./theorems
 
 pub data Allocation {
   served: List<List<Size>>,     // for each piece, the skills that it serves
@@ -65,14 +66,14 @@ pub fn allocate(problem: Problem, max_steps: Int? = none) -> Allocation {
       }
     }
   } by {
-    definitions.starved_group_stays_short(problem, allocation.served, group, other)
+    theorems.starved_group_stays_short(problem, allocation.served, group, other)
   }
 
-  proof definitions.places_add_up(problem, allocation.served, allocation.given)
+  proof theorems.places_add_up(problem, allocation.served, allocation.given)
   prove every other: List<List<Size>> {
     if is_allowed(problem, other) { places(problem, other) <= places(problem, allocation.served) }
   } by {
-    definitions.no_more_places(problem, allocation.served, allocation.groups, other)
+    theorems.no_more_places(problem, allocation.served, allocation.groups, other)
   }
 
   allocation

@@ -1,0 +1,142 @@
+// Why an allocation that passes its check is as good as any other. None of this is run.
+import ./definitions {
+  all_skills, fills_everything, given, given_to_group, groups_each_shortfall_once, groups_with,
+  is_allowed, is_set_of_skills, is_starved, members_among, need, places, supply,
+}
+import ./problem { Problem }
+
+// No allocation gives a group more than its supply. This is the easy half of Hall's theorem.
+pub proof fn supply_is_a_ceiling(problem: Problem, served: [List<Size>], group: [Size]) {
+  require is_allowed(problem, served), group.all_distinct(skill => skill)
+  claim given_to_group(served, group) <= supply(problem, group)
+
+  // Count the group's uses piece by piece, instead of skill by skill.
+  sum_by_rows_or_columns(
+    group,
+    served,
+    (skill, skills) => Int(skills.has(skill)),
+    skill => given(served, skill),
+    skills => members_among(group, skills),
+  )
+
+  prove every piece in 0..served.size {
+    members_among(group, served[piece])
+      <= min(problem.max_uses, members_among(group, problem.filed[piece]))
+  } by {
+    pigeonhole(group.filter(skill => served[piece].has(skill)), skill => skill, served[piece])
+  }
+}
+
+// One starved group rules out every allocation that would fill all of the requirements.
+pub proof fn starved_group_stays_short(
+  problem: Problem,
+  served: [List<Size>],
+  group: [Size],
+  other: [List<Size>],
+) {
+  require is_starved(problem, served, group), is_allowed(problem, other)
+  claim given_to_group(other, group) <= given_to_group(served, group)
+  claim not fills_everything(problem, other)
+
+  supply_is_a_ceiling(problem, other, group)
+}
+
+// A sum over a group's members can be taken over all of the skills instead.
+proof fn sum_over_members(problem: Problem, group: [Size], amount: fn(Size) -> Int) {
+  require is_set_of_skills(problem, group)
+  decreases group.size
+  claim group.sum(skill => amount(skill))
+    == all_skills(problem).sum(skill => if group.has(skill) { amount(skill) } else { 0 })
+
+  if group.last() is some(last) {
+    others = group[..group.size - 1]
+    sum_over_members(problem, others, amount)
+    sum_differs_at(
+      all_skills(problem),
+      last,
+      skill => if group.has(skill) { amount(skill) } else { 0 },
+      skill => if others.has(skill) { amount(skill) } else { 0 },
+    )
+  }
+}
+
+// So can a sum over several groups, if each skill counts as often as it's in one.
+proof fn sum_over_groups(problem: Problem, groups: [List<Size>], amount: fn(Size) -> Int) {
+  require every group in groups { is_set_of_skills(problem, group) }
+  decreases groups.size
+  claim groups.sum(group => group.sum(skill => amount(skill)))
+    == all_skills(problem).sum(skill => groups_with(groups, skill) * amount(skill))
+
+  if groups.last() is some(last) {
+    others = groups[..groups.size - 1]
+    sum_over_groups(problem, others, amount)
+    sum_over_members(problem, last, amount)
+    prove every skill in all_skills(problem) {
+      groups_with(groups, skill) * amount(skill)
+        == groups_with(others, skill) * amount(skill)
+          + if last.has(skill) { amount(skill) } else { 0 }
+    }
+  }
+}
+
+// Another allocation gains nothing within a starved group, and outside them every skill is full.
+pub proof fn no_more_places(
+  problem: Problem,
+  served: [List<Size>],
+  groups: [List<Size>],
+  other: [List<Size>],
+) {
+  require groups_each_shortfall_once(problem, served, groups), is_allowed(problem, other)
+  require every group in groups { is_starved(problem, served, group) }
+  claim places(problem, other) <= places(problem, served)
+
+  sum_over_groups(problem, groups, skill => gain(served, other, skill))
+  prove every group in groups { group.sum(skill => gain(served, other, skill)) <= 0 } by {
+    group_gains_nothing(problem, served, group, other)
+  }
+
+  prove groups.sum(group => group.sum(skill => gain(served, other, skill))) <= 0
+  prove all_skills(problem).sum(skill => groups_with(groups, skill) * gain(served, other, skill))
+    <= 0
+  sum_le(
+    all_skills(problem),
+    skill => min(given(other, skill), need(problem, skill))
+      - min(given(served, skill), need(problem, skill)),
+    skill => groups_with(groups, skill) * gain(served, other, skill),
+  )
+  prove places(problem, other) - places(problem, served) == all_skills(problem).sum(
+    skill => min(given(other, skill), need(problem, skill))
+      - min(given(served, skill), need(problem, skill))
+  )
+}
+
+spec fn gain(served: [List<Size>], other: [List<Size>], skill: Size) -> Int {
+  given(other, skill) - given(served, skill)
+}
+
+proof fn group_gains_nothing(
+  problem: Problem,
+  served: [List<Size>],
+  group: [Size],
+  other: [List<Size>],
+) {
+  require is_starved(problem, served, group), is_allowed(problem, other)
+  claim group.sum(skill => gain(served, other, skill)) <= 0
+
+  supply_is_a_ceiling(problem, other, group)
+  prove group.sum(skill => gain(served, other, skill))
+    == given_to_group(other, group) - given_to_group(served, group)
+}
+
+// If no skill has more than it needs, the places are just the total of the skills' counts.
+pub proof fn places_add_up(problem: Problem, served: [List<Size>], counts: [Size]) {
+  require counts.size == problem.needs.size
+  require every skill, count in counts {
+    count == given(served, skill) and count <= need(problem, skill)
+  }
+
+  claim places(problem, served) == counts.sum()
+
+  prove all_skills(problem).map(skill => min(given(served, skill), need(problem, skill)))
+    == counts.map(count => Int(count))
+}
