@@ -1,19 +1,20 @@
 // Allocates the pieces, and checks the answer before anyone sees it.
 import ./check
 import ./definitions {
-  fills_everything, given, given_to_group, is_allowed, groups_each_shortfall_once, is_set_of_skills,
-  is_starved, need_of_group, places,
+  fills_everything, given, given_to_group, is_allowed, is_indivisible, is_linked,
+  groups_each_shortfall_once, is_set_of_skills, is_starved, need_of_group, places,
 }
 import ./matching { Matching }
-import ./problem { Problem }
+import ./problem { Problem, Rivalry }
 import ./search
 import ./theorems
 
 pub data Allocation {
-  served: List<List<Size>>,     // for each piece, the skills that it serves
-  given: List<Size>,            // for each skill, how many pieces serve it
-  groups: List<List<Size>>,     // the groups of skills that compete for too little evidence
-  completes_most: Bool = true,  // false if another allocation might complete more skills
+  served: List<List<Size>>,       // for each piece, the skills that it serves
+  given: List<Size>,              // for each skill, how many pieces serve it
+  groups: List<List<Size>>,       // the groups of skills that compete for too little evidence
+  rivalries: List<Rivalry> = [],  // what ties each group together, for the check
+  completes_most: Bool = true,    // false if another allocation might complete more skills
 }
 
 // Completes as many skills as it can find a way to in about `max_steps`, and then fills as many of
@@ -45,6 +46,9 @@ pub fn allocate(problem: Problem, max_steps: Int? = none) -> Allocation {
     }
   }
 
+  // All of a group's members compete. None is a bystander, and no two shortfalls are run together.
+  claim every group in result.groups { is_indivisible(problem, group) }
+
   // Nobody passes without enough evidence, and nobody is short who could have passed.
   claim if result.groups.is_empty() { fills_everything(problem, result.served) }
   claim every other: List<List<Size>> {
@@ -57,6 +61,7 @@ pub fn allocate(problem: Problem, max_steps: Int? = none) -> Allocation {
   // What the check has shown. Stating it keeps the proofs below quick.
   prove groups_each_shortfall_once(problem, allocation.served, allocation.groups)
   prove every group in allocation.groups { is_starved(problem, allocation.served, group) }
+  prove every group in allocation.groups { is_linked(problem, allocation.served, group) }
 
   prove every other: List<List<Size>> {
     every group in allocation.groups {
@@ -67,6 +72,10 @@ pub fn allocate(problem: Problem, max_steps: Int? = none) -> Allocation {
     }
   } by {
     theorems.starved_group_stays_short(problem, allocation.served, group, other)
+  }
+
+  prove every group in allocation.groups { is_indivisible(problem, group) } by {
+    theorems.linked_group_is_indivisible(problem, allocation.served, group)
   }
 
   proof theorems.places_add_up(problem, allocation.served, allocation.given)
@@ -85,11 +94,12 @@ fn propose(problem: Problem, max_steps: Int?) -> Allocation {
   var matching = Matching(problem)
   for skill in choice.skills + skills { matching.fill(skill) }
 
-  groups = matching.competing_groups(skills)
+  competition = matching.competition(skills)
   Allocation {
     served: matching.served,
     given: matching.given,
-    groups,
+    groups: competition.groups,
+    rivalries: competition.rivalries,
     completes_most: choice.is_most,
   }
 }
@@ -103,5 +113,8 @@ fn is_right(problem: Problem, allocation: Allocation) -> Bool {
     if allocation.given[skill] < need and group_count == 0 { return false }
   }
 
-  allocation.groups.all(group => check.is_starved(problem, allocation.served, group))
+  allocation.groups.all(group => {
+    check.is_starved(problem, allocation.served, group)
+      and check.is_linked(problem, allocation.served, allocation.given, allocation.rivalries, group)
+  })
 }

@@ -90,7 +90,8 @@ test "needs too large to add up in an Int are still just short" {
 
 test "the check refuses wrong answers" {
   problem = Problem { needs: [1, 2], filed: [[0, 1], [1]], max_uses: 1 }
-  right = Allocation { served: [[0], [1]], given: [1, 1], groups: [[0, 1]] }
+  rivalries: List<Rivalry> = [Rivalry { taker: 1, piece: 0, holder: 0 }]
+  right = Allocation { served: [[0], [1]], given: [1, 1], groups: [[0, 1]], rivalries }
   expect is_right(problem, right)
 
   wrong = each(
@@ -111,7 +112,8 @@ test "the check refuses wrong answers" {
 
 test "the check refuses groups that overlap, though each of them is starved" {
   problem = Problem { needs: [1, 2], filed: [[0, 1]], max_uses: 1 }
-  right = Allocation { served: [[1]], given: [0, 1], groups: [[0, 1]] }
+  rivalries: List<Rivalry> = [Rivalry { taker: 0, piece: 0, holder: 1 }]
+  right = Allocation { served: [[1]], given: [0, 1], groups: [[0, 1]], rivalries }
   expect is_right(problem, right)
   expect not is_right(problem, Allocation { ..right, groups: [[0, 1], [1]] })
 }
@@ -121,4 +123,23 @@ test "the check refuses a piece that serves a skill twice, or one that has enoug
   expect is_right(problem, Allocation { served: [[0], []], given: [1], groups: [] })
   expect not is_right(problem, Allocation { served: [[0, 0], []], given: [1], groups: [] })
   expect not is_right(problem, Allocation { served: [[0], [0]], given: [2], groups: [] })
+}
+
+test "the check refuses to join two shortfalls that have nothing to do with each other" {
+  problem = Problem { needs: [2, 2], filed: [[0, 1]], max_uses: 2 }
+  right = Allocation { served: [[0, 1]], given: [1, 1], groups: [[0], [1]] }
+  expect is_right(problem, right)
+  expect not is_right(problem, Allocation { ..right, groups: [[0, 1]] })
+
+  // Piece 0 serves them both, and there's no piece 1.
+  made_up = Rivalry { taker: 0, piece: each(0, 1), holder: 1 }
+  expect not is_right(problem, Allocation { ..right, groups: [[0, 1]], rivalries: [made_up] })
+}
+
+test "the check refuses a bystander, which has enough without the piece that it shares" {
+  problem = Problem { needs: [2, 1], filed: [[0, 1], [1]], max_uses: 1 }
+  rivalries: List<Rivalry> = [Rivalry { taker: 1, piece: 0, holder: 0 }]
+  right = Allocation { served: [[0], [1]], given: [1, 1], groups: [[0]], rivalries }
+  expect is_right(problem, right)
+  expect not is_right(problem, Allocation { ..right, groups: [[0, 1]] })
 }

@@ -1,7 +1,7 @@
 // The spec's rules about allocations, in the words that claims use. None of this is run.
 //
 // An allocation is written as `served`, which lists the skills that each piece serves.
-import ./problem { Problem }
+import ./problem { Problem, Rivalry }
 
 // No piece exceeds its reuse limit, serves one skill twice, or serves one that it wasn't filed
 // under.
@@ -79,4 +79,60 @@ pub spec fn is_starved(problem: Problem, served: [List<Size>], group: [Size]) ->
   is_set_of_skills(problem, group)
     and given_to_group(served, group) == supply(problem, group)
     and supply(problem, group) < need_of_group(problem, group)
+}
+
+// How far short these skills would be if they had all of their pieces to themselves.
+pub spec fn shortfall(problem: Problem, group: [Size]) -> Int {
+  max(need_of_group(problem, group) - supply(problem, group), 0)
+}
+
+pub spec fn is_split(group: [Size], one: [Size], other: [Size]) -> Bool {
+  not one.is_empty() and not other.is_empty() and is_permutation(one + other, group)
+}
+
+// However the group is split in two, the parts are less short apart than they are together.
+pub spec fn is_indivisible(problem: Problem, group: [Size]) -> Bool {
+  opaque
+  every one: List<Size> {
+    every other: List<Size> {
+      if is_split(group, one, other) {
+        shortfall(problem, one) + shortfall(problem, other) < shortfall(problem, group)
+      }
+    }
+  }
+}
+
+pub spec fn is_real(problem: Problem, served: [List<Size>], rivalry: Rivalry) -> Bool {
+  problem.filed.get(rivalry.piece) is some(filed)
+    and served.get(rivalry.piece) is some(holders)
+    and filed.has(rivalry.taker)
+    and not holders.has(rivalry.taker)
+    and holders.has(rivalry.holder)
+}
+
+// One of these skills could use a piece that serves a skill that isn't one of them.
+pub spec fn wants_from_outside(problem: Problem, served: [List<Size>], part: [Size]) -> Bool {
+  any rivalry: Rivalry {
+    is_real(problem, served, rivalry) and part.has(rivalry.taker) and not part.has(rivalry.holder)
+  }
+}
+
+pub spec fn has_short_skill(problem: Problem, served: [List<Size>], part: [Size]) -> Bool {
+  any skill in part { given(served, skill) < need(problem, skill) }
+}
+
+pub spec fn is_held_back(problem: Problem, served: [List<Size>], part: [Size]) -> Bool {
+  has_short_skill(problem, served, part) and wants_from_outside(problem, served, part)
+}
+
+// However the group is split in two, a part that has a short skill wants a piece from outside it.
+pub spec fn is_linked(problem: Problem, served: [List<Size>], group: [Size]) -> Bool {
+  opaque
+  every one: List<Size> {
+    every other: List<Size> {
+      if is_split(group, one, other) {
+        is_held_back(problem, served, one) or is_held_back(problem, served, other)
+      }
+    }
+  }
 }

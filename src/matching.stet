@@ -2,10 +2,13 @@
 // for another to make room, but it never ends up with fewer. So the order in which skills are
 // filled is their priority, and any order fills the same, greatest, number of places.
 import graph
-import ./problem { MaxUses, Problem }
+import ./problem { MaxUses, Problem, Rivalry }
 
 // `taker` would like `piece`, which another skill would have to give up.
 data Request { taker: Size, piece: Size }
+
+// The groups of skills that compete, and just enough rivalries to show why each is one group.
+pub data Competition { groups: List<List<Size>>, rivalries: List<Rivalry> }
 
 pub type Matching {
   pub readonly needs: List<Size>,
@@ -119,9 +122,10 @@ fn Matching.pass_along(edit self, last: Request, start: Size) {
 // another in that group loses one, and what one group does makes no difference to the others.
 //
 // Each of `filled` must have been filled, with nothing released since.
-pub fn Matching.competing_groups(edit self, filled: [Size]) -> List<List<Size>> {
+pub fn Matching.competition(edit self, filled: [Size]) -> Competition {
   var reached = filled.filter(skill => not @is_met(skill))
   var positions = Map<Size, Size>(), rivals = graph.UnionFind.new(), next = 0
+  var rivalries = List<Rivalry>()
   for position, skill in reached { positions[skill] = position }
 
   while next < reached.size {
@@ -132,7 +136,7 @@ pub fn Matching.competing_groups(edit self, filled: [Size]) -> List<List<Size>> 
       for holder in @served[piece] {
         position = positions.get_or_insert(holder, reached.size)
         if position == reached.size { reached.push(holder) }
-        _ = rivals.union(next, position)
+        if rivals.union(next, position) { rivalries.push(Rivalry { taker: skill, piece, holder }) }
       }
     }
 
@@ -144,5 +148,5 @@ pub fn Matching.competing_groups(edit self, filled: [Size]) -> List<List<Size>> 
     groups.get_or_insert(rivals.find(positions[skill]), []).push(skill)
   }
 
-  groups.values()
+  Competition { groups: groups.values(), rivalries }
 }

@@ -34,5 +34,5 @@ test "skills compete only through a piece that can't serve them all" {
   // Piece 0 can't serve skills 0, 1 and 2. Piece 1 serves both of its skills, so they're no rivals.
   problem = Problem { needs: [1, 1, 2, 2, 1], filed: [[0, 1, 2], [2, 3], [4]], max_uses: 2 }
   var matching = filled_in_order(problem)
-  expect matching.competing_groups([0, 1, 2, 3, 4]) == [[0, 1, 2], [3]]
+  expect matching.competition([0, 1, 2, 3, 4]).groups == [[0, 1, 2], [3]]
 }

@@ -7,3 +7,6 @@ pub data Problem {
   filed: List<List<Size>>,  // for each piece, the skills that it was filed under
   max_uses: MaxUses,        // how many skills one piece may serve
 }
+
+// `piece` was filed under `taker`, but serves `holder` and not it.
+pub data Rivalry { taker: Size, piece: Size, holder: Size }

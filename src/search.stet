@@ -84,7 +84,7 @@ fn Search.divide(edit self, open: [Size]) -> Division {
 
   for skill in possible { @matching.fill(skill) }
   var group_of = Map<Size, Size>()
-  for number, group in @matching.competing_groups(possible) {
+  for number, group in @matching.competition(possible).groups {
     for skill in group { group_of[skill] = number }
   }
 

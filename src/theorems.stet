@@ -1,9 +1,10 @@
 // Why an allocation that passes its check is as good as any other. None of this is run.
 import ./definitions {
   all_skills, fills_everything, given, given_to_group, groups_each_shortfall_once, groups_with,
-  is_allowed, is_set_of_skills, is_starved, members_among, need, places, supply,
+  has_short_skill, is_allowed, is_held_back, is_indivisible, is_linked, is_real, is_split,
+  need_of_group, shortfall, is_set_of_skills, is_starved, members_among, need, places, supply,
 }
-import ./problem { Problem }
+import ./problem { Problem, Rivalry }
 
 // No allocation gives a group more than its supply. This is the easy half of Hall's theorem.
 pub proof fn supply_is_a_ceiling(problem: Problem, served: [List<Size>], group: [Size]) {
@@ -139,4 +140,96 @@ pub proof fn places_add_up(problem: Problem, served: [List<Size>], counts: [Size
 
   prove all_skills(problem).map(skill => min(given(served, skill), need(problem, skill)))
     == counts.map(count => Int(count))
+}
+
+pub proof fn split_has_each_once(group: [Size], one: [Size], other: [Size]) {
+  require is_split(group, one, other), group.all_distinct(skill => skill)
+  claim one.all_distinct(skill => skill) and other.all_distinct(skill => skill)
+  claim every skill in group { one.has(skill) != other.has(skill) }
+  claim every skill in one { group.has(skill) }
+  claim every skill in other { group.has(skill) }
+
+  permutation_distinct(one + other, group, skill => skill)
+  prove every at, skill in one { (one + other)[at] == skill }
+  prove every at, skill in other { (one + other)[one.size + at] == skill }
+}
+
+// A part that wants a piece from outside it could have more than it was given.
+proof fn rivalry_leaves_room(
+  problem: Problem,
+  served: [List<Size>],
+  part: [Size],
+  rivalry: Rivalry,
+) {
+  require is_allowed(problem, served), part.all_distinct(skill => skill)
+  require is_real(problem, served, rivalry), part.has(rivalry.taker), not part.has(rivalry.holder)
+  claim given_to_group(served, part) < supply(problem, part)
+
+  // Passing the piece to the taker would be allowed too, and would give the part one more.
+  holders = served[rivalry.piece]
+  if holders.find(rivalry.holder) is some(at) {
+    swapped = served.with_item_at(rivalry.piece, holders.with_item_at(at, rivalry.taker))
+    prove is_allowed(problem, swapped)
+    supply_is_a_ceiling(problem, swapped, part)
+    prove every skill in part {
+      given(swapped, skill) == given(served, skill) + Int(skill == rivalry.taker)
+    }
+
+    if part.find(rivalry.taker) is some(position) {
+      sum_differs_at(part, position, skill => given(swapped, skill), skill => given(served, skill))
+    }
+  }
+}
+
+// A part's own shortfall is at most what it lacks here, and is less if it's held back.
+proof fn part_is_no_shorter(problem: Problem, served: [List<Size>], part: [Size]) {
+  require is_allowed(problem, served), part.all_distinct(skill => skill)
+  require every skill in part { given(served, skill) <= need(problem, skill) }
+  claim shortfall(problem, part) <= need_of_group(problem, part) - given_to_group(served, part)
+  claim if is_held_back(problem, served, part) {
+    shortfall(problem, part) < need_of_group(problem, part) - given_to_group(served, part)
+  }
+
+  supply_is_a_ceiling(problem, served, part)
+  prove given_to_group(served, part) <= need_of_group(problem, part)
+  prove if has_short_skill(problem, served, part) {
+    given_to_group(served, part) < need_of_group(problem, part)
+  }
+
+  prove every rivalry: Rivalry {
+    if is_real(problem, served, rivalry)
+        and part.has(rivalry.taker)
+        and not part.has(rivalry.holder) {
+      given_to_group(served, part) < supply(problem, part)
+    }
+  } by {
+    rivalry_leaves_room(problem, served, part, rivalry)
+  }
+}
+
+// What a starved group's two parts lack adds up to its shortfall, and one would do better alone.
+pub proof fn linked_group_is_indivisible(problem: Problem, served: [List<Size>], group: [Size]) {
+  require is_allowed(problem, served),
+    is_starved(problem, served, group),
+    is_linked(problem, served, group)
+  require every skill in group { given(served, skill) <= need(problem, skill) }
+  claim is_indivisible(problem, group)
+
+  prove every one: List<Size> {
+    every other: List<Size> {
+      if is_split(group, one, other) {
+        shortfall(problem, one) + shortfall(problem, other) < shortfall(problem, group)
+      }
+    }
+  } by {
+    split_has_each_once(group, one, other)
+    part_is_no_shorter(problem, served, one)
+    part_is_no_shorter(problem, served, other)
+    permutation_sum(one + other, group, skill => given(served, skill))
+    permutation_sum(one + other, group, skill => need(problem, skill))
+    prove given_to_group(served, one) + given_to_group(served, other)
+      == given_to_group(served, group)
+    prove need_of_group(problem, one) + need_of_group(problem, other)
+      == need_of_group(problem, group)
+  }
 }
