@@ -49,6 +49,9 @@ pub fn allocate(problem: Problem, max_steps: Int? = none) -> Allocation {
   // All of a group's members compete. None is a bystander, and no two shortfalls are run together.
   claim every group in result.groups { is_indivisible(problem, group) }
 
+  // With no limit, the search is never cut short.
+  claim if max_steps is none { result.completes_most }
+
   // Nobody passes without enough evidence, and nobody is short who could have passed.
   claim if result.groups.is_empty() { fills_everything(problem, result.served) }
   claim every other: List<List<Size>> {

@@ -30,6 +30,12 @@ pub spec fn fills_everything(problem: Problem, served: [List<Size>]) -> Bool {
   every skill in 0..problem.needs.size { given(served, skill) >= problem.needs[skill] }
 }
 
+pub spec fn can_fill_everything(problem: Problem) -> Bool {
+  any served: List<List<Size>> {
+    is_allowed(problem, served) and fills_everything(problem, served)
+  }
+}
+
 // The places that an allocation fills. Pieces beyond a skill's need fill none.
 pub spec fn places(problem: Problem, served: [List<Size>]) -> Int {
   opaque

@@ -3,6 +3,7 @@ import io
 import system
 import ./allocation
 import ./contents { UnreadableBlank }
+import ./definitions { can_fill_everything }
 import ./pieces { Digest }
 import ./problem { MaxUses }
 import ./report
@@ -38,8 +39,55 @@ table Outcome | exit_code: u8 {
 // This is 5 to 20 seconds' work. Counting steps, and not time, gives one report on any machine.
 const search_steps = 500_000_000
 
+// The survey never changes the portfolio, or any other file.
+claim never uses files except [files.read]
+
 fn run(options: Options) -> Outcome {
-  claim never uses files except [files.read]
+  // The survey gets the coordinator's portfolio, list and limit, and just the blanks supplied.
+  claim before survey.survey(portfolio, listed, _, max_uses) {
+    portfolio == options.portfolio.path()
+      and max_uses == options.max_uses
+      and last requirements.parse returned parsed
+      and parsed == listed
+  }
+
+  claim before survey.survey(_, _, blanks, _) {
+    every form in options.blank {
+      any contents.blank_forms(path) returned digests {
+        path == form.path() and every digest in digests { blanks.has(digest) }
+      }
+    }
+  }
+
+  claim before survey.survey(_, _, blanks, _) {
+    every digest in blanks {
+      any contents.blank_forms(_) returned digests { digests.has(digest) }
+    }
+  }
+
+  // It's that survey's pieces that are allocated, with no limit on the search if it's exhaustive.
+  claim before allocation.allocate(problem, max_steps) {
+    last survey.survey returned found
+      and found.problem == problem
+      and (max_steps is none) == options.exhaustive
+  }
+
+  claim before report.report(found, allocated) {
+    last survey.survey returned surveyed
+      and surveyed == found
+      and last allocation.allocate returned answer
+      and answer == allocated
+  }
+
+  // The verdict is a shortfall only if no allocation could fill every requirement, and it's enough
+  // only if one does.
+  claim if succeeds and result == :shortfall {
+    last survey.survey returned found and not can_fill_everything(found.problem)
+  }
+
+  claim if succeeds and result == :enough {
+    last survey.survey returned found and can_fill_everything(found.problem)
+  }
 
   required = requirements.parse(io.read_text(options.needs.path()))
   var blanks = Set<Digest>()

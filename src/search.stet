@@ -18,11 +18,14 @@ data Contest { skills: List<Size>, bound: Int }
 data Division { safe: List<Size>, contests: List<Contest> }
 
 type Search { matching: Matching, max_steps: Int?, has_given_up: Bool = false }
+  claim @max_steps is not none or not @has_given_up
 
 // A bound adds up fractions of skills, in these units.
 const whole_skill = 1 << 20
 
 pub fn most_skills(problem: Problem, max_steps: Int?) -> Choice {
+  claim if max_steps is none { result.is_most }
+
   var search = Search { matching: Matching(problem), max_steps }
   skills: List<Size> = List.filled_by(problem.needs.size, skill => skill)
   division = search.divide(skills.sorted_by(skill => problem.needs[skill]))
