@@ -6,14 +6,28 @@ import ./survey { Item, Survey }
 import ./walk { Omission }
 
 pub fn report(survey: Survey, allocation: Allocation) -> Text {
-  var sections = [summary(survey, allocation)]
-    + allocation.groups.map(group => shortfall(survey, allocation, group))
-  for skill in 0..survey.skills.size { sections.push(skill_details(survey, allocation, skill)) }
-
   // The apprentice chose the names, and mustn't be able to forge a line with one.
-  sections
+  sections(survey, allocation)
     .map(lines => lines.map(line => "{printf.replace_control_chars(line)}\n").join(""))
     .join("\n")
+}
+
+fn sections(survey: Survey, allocation: Allocation) -> List<List<Text>> {
+  // After the summary, each group's section has a row for all that couldn't be read in its folders.
+  claim result.size == 1 + allocation.groups.size + survey.skills.size
+  claim every at, group in allocation.groups {
+    every skill in group {
+      skill < survey.skills.size and every item in survey.skills[skill].items {
+        if item.status is :omitted(why) and why.may_hide_evidence() {
+          result[1 + at].has(omission_row(item.name, why))
+        }
+      }
+    }
+  }
+
+  shortfalls = allocation.groups.map(group => shortfall(survey, allocation, group))
+  details = List.filled_by(survey.skills.size, skill => skill_details(survey, allocation, skill))
+  [summary(survey, allocation)] + shortfalls + details
 }
 
 fn summary(survey: Survey, allocation: Allocation) -> List<Text> {
@@ -40,6 +54,15 @@ fn summary(survey: Survey, allocation: Allocation) -> List<Text> {
 }
 
 fn shortfall(survey: Survey, allocation: Allocation, group: [Size]) -> List<Text> {
+  claim every skill in group { skill < survey.skills.size }
+  claim every skill in group {
+    every item in survey.skills[skill].items {
+      if item.status is :omitted(why) and why.may_hide_evidence() {
+        result.has(omission_row(item.name, why))
+      }
+    }
+  }
+
   need = check.total_need(survey.problem, group)
   supply = group.sum(skill => allocation.given[skill])
   names = skill_names(survey, group)
@@ -82,6 +105,14 @@ fn contested_pieces(survey: Survey, group: [Size]) -> List<Text> {
 
 // Only what's in the group's own folders could change its supply.
 fn unseen_evidence(survey: Survey, group: [Size]) -> List<Text> {
+  claim every skill in group {
+    every item in survey.skills[skill].items {
+      if item.status is :omitted(why) and why.may_hide_evidence() {
+        result.has(omission_row(item.name, why))
+      }
+    }
+  }
+
   var lines = List<Text>()
   for skill in group {
     for item in survey.skills[skill].items {
