@@ -1,0 +1,209 @@
+// Surveys generated portfolios on a fake disk, and compares each row of the report with a model.
+// The model is written from the spec, and uses none of the program's code.
+import file_details
+import io
+import random
+import sha256
+import system { FakeDisk }
+import ./allocation
+import ./report
+import ./requirements { Requirement }
+import ./survey
+
+with Fs, Disk, FileInfo, FileControl = FakeDisk.new()
+
+// There are few of each, so that skills often compete.
+type Skill = a | b | c | d | e
+type Content = blank | one | two | three | four | five | six
+type Way = plain | nested | hard_link | symbolic_link | linked_folder | hidden | private | broken
+
+data File { skill: Skill, content: Content, way: Way, name: Text }
+data Portfolio { files: List<File>, needs: List<Size>, max_uses: Int }
+
+// A line about one file, such as `  elsewhere    #1  a/one-3 (serves b)`.
+data Row { label: Text, number: Text, name: Text, note: Text }
+
+fn generate(seed: u32) -> Portfolio {
+  var rng = random.new(Int(seed)), files = List<File>()
+  for at in 0..rng.below(25) {
+    skill = Skill.all[rng.below(Skill.all.size)]
+    content = Content.all[rng.below(Content.all.size)]
+    way = Way.all[rng.below(Way.all.size)]
+    below = match way {
+      :nested => "week/"
+      :linked_folder => "link-{at}/"
+      :hidden => "."
+      else => ""
+    }
+
+    files.push(File { skill, content, way, name: "{skill.name}/{below}{content.name}-{at}" })
+  }
+
+  var needs = List<Size>()
+  for _ in Skill.all { needs.push(rng.below(4)) }
+  Portfolio { files, needs, max_uses: 1 + rng.below(2) }
+}
+
+const top: Path = "top"
+
+fn path_of(name: Str) -> Path { top.inside(name) else panic("the names are plain") }
+
+fn Portfolio.write(self) {
+  for skill in Skill.all { io.make_folders(path_of(skill.name)) }
+  for content in Content.all { Fs.write_file("top/store/{content.name}", content.name) }
+  for at, file in @files {
+    original = "store/{file.content.name}"
+    match file.way {
+      :plain | :nested | :hidden | :private => Fs.write_file("top/{file.name}", file.content.name)
+      :hard_link => file_details.make_hard_link(path_of(original), path_of(file.name))
+      :symbolic_link =>
+        file_details.make_symlink(system.any_path("../" + original), path_of(file.name))
+      :broken => file_details.make_symlink("gone", path_of(file.name))
+      :linked_folder => {
+        Fs.write_file("top/store/{at}/{file.content.name}-{at}", file.content.name)
+        file_details.make_symlink(
+          system.any_path("../store/{at}"),
+          path_of("{file.skill.name}/link-{at}"),
+        )
+      }
+    }
+
+    if file.way == :private { file_details.chmod(path_of(file.name), 0) }
+  }
+}
+
+fn File.is_unread(self) -> Bool { @way is :private | :broken }
+fn File.is_evidence(self) -> Bool { @content != :blank and @way != :hidden and not @is_unread() }
+
+fn Portfolio.file(self, name: Str) -> File {
+  @files.first_where(file => file.name == name) else panic("the report made up {name}")
+}
+
+// Those of `skills` that have this content as evidence.
+fn Portfolio.filers(self, content: Content, skills: [Skill]) -> List<Skill> {
+  skills.filter(
+    skill => @files.any(
+      file => file.skill == skill and file.content == content and file.is_evidence()
+    )
+  )
+}
+
+fn Portfolio.need(self, skills: [Skill]) -> Int { skills.sum(skill => @needs[Int(skill)]) }
+
+fn Portfolio.supply(self, skills: [Skill]) -> Int {
+  Content.all.sum(content => min(@max_uses, @filers(content, skills).size))
+}
+
+fn Portfolio.contested(self, skills: [Skill]) -> List<Content> {
+  Content.all.filter(content => @filers(content, skills).size > @max_uses)
+}
+
+// Takes the smallest of the sets of skills that lack the most, and parts it where no piece is
+// contested.
+fn Portfolio.groups(self) -> List<List<Skill>> {
+  sets = List.filled_by(
+    1 << Skill.all.size,
+    set => Skill.all.filter(skill => (set >> Int(skill)) % 2 == 1),
+  )
+  shortest = sets.min_by(set => (@supply(set) - @need(set), set.size)) else panic("there are sets")
+
+  var numbers = List.filled_by(Skill.all.size, at => at)
+  for content in @contested(shortest) {
+    joined = @filers(content, shortest).map(skill => numbers[Int(skill)])
+    numbers = numbers.map(number => if joined.has(number) { joined[0] } else { number })
+  }
+
+  shortest.group_by(skill => numbers[Int(skill)]).values()
+}
+
+fn names(skills: [Skill]) -> Text { skills.map(skill => skill.name).join(", ") }
+
+fn rows(section: Str) -> List<Row> {
+  section.lines().filter(line => line.has('/')).map(line => {
+    (name, note) = line[19..].cut(' ')
+    Row { label: line[..12].trim(), number: line[12..19].trim(), name, note: note else "" }
+  })
+}
+
+fn Portfolio.check_shortfall(self, group: [Skill], section: Str) {
+  (need, supply) = (@need(group), @supply(group))
+  expect section.starts_with(
+    if group.size == 1 {
+      "Shortfall of {need - supply}: {names(group)}\n  It needs {need}, and its evidence can supply {supply}."
+    } else {
+      "Shortfall of {need - supply}, in competing skills: {names(group)}\n  Together they need {need}, and their evidence can supply {supply}."
+    }
+  )
+
+  contested = rows(section).filter(row => row.label == "contested")
+  expect contested.map(row => @file(row.name).content).sorted_by(content => Int(content))
+    == @contested(group)
+  for row in contested {
+    expect row.note == "(filed under {names(@filers(@file(row.name).content, group))})"
+  }
+
+  unread = @files.filter(file => group.has(file.skill) and file.is_unread())
+  expect rows(section).filter(row => row.label == "not read").map(row => row.name)
+    == unread.map(file => file.name).sorted()
+}
+
+// The allocation is a choice, so it's read from the rows that say `counted`, and then checked.
+fn Portfolio.check_skills(self, sections: [Str]) {
+  all_rows = sections.flat_map(section => rows(section))
+  expect all_rows.map(row => row.name) == @files.map(file => file.name).sorted()
+  counted = all_rows.filter(row => row.label == "counted").map(row => @file(row.name))
+
+  var seen = List<(Skill, Content)>()
+  for row in all_rows {
+    file = @file(row.name)
+    served = counted.filter(other => other.content == file.content).map(other => other.skill)
+    expect served.size <= @max_uses
+    expect row.label
+      == if file.way == :hidden {
+        "ignored"
+      } else if file.is_unread() {
+        "not read"
+      } else if file.content == :blank {
+        "blank form"
+      } else if seen.has((file.skill, file.content)) {
+        "duplicate"
+      } else if served.has(file.skill) {
+        "counted"
+      } else if served.is_empty() {
+        "spare"
+      } else {
+        "elsewhere"
+      }
+
+    if row.label == "elsewhere" { expect row.note == "(serves {names(served)})" }
+    if not file.is_evidence() { continue }
+    seen.push((file.skill, file.content))
+    for other in all_rows.filter(other => @file(other.name).is_evidence()) {
+      expect (other.number == row.number) == (@file(other.name).content == file.content)
+    }
+  }
+
+  for skill in Skill.all {
+    (given, need) = (counted.count(file => file.skill == skill), @need([skill]))
+    verdict = if given == need { "enough" } else { "short by {need - given}" }
+    expect given <= need
+    expect sections[Int(skill)].lines()[0] == "{skill.name}: {given} of {need}, {verdict}"
+  }
+
+  expect counted.size == @need(Skill.all) - @groups().sum(group => @need(group) - @supply(group))
+}
+
+test "every row of any portfolio's report agrees with the model" (seed: u32) {
+  portfolio = generate(seed)
+  portfolio.write()
+  required =
+    Skill.all.map(skill => Requirement { skill: skill.name, need: portfolio.needs[Int(skill)] })
+  found = survey.survey(top, required, Set.of([sha256.sha256("blank")]), portfolio.max_uses)
+  text = report.report(found, allocation.allocate(found.problem))
+
+  groups = portfolio.groups()
+  sections = text.split_text("\n\n").list()
+  expect sections.size == 1 + groups.size + Skill.all.size
+  for at, group in groups { portfolio.check_shortfall(group, sections[1 + at]) }
+  portfolio.check_skills(sections[1 + groups.size..])
+}
