@@ -209,3 +209,36 @@ test "a copy that's emptied or overwritten at any point isn't another piece" wit
     expect result.exit_code == 1 and result.stdout.contains("Separate pieces: 2,")
   })
 }
+
+test "whichever disk call fails, no blank counts and no shortfall goes unexplained" with scenarios {
+  with_portfolio(() => {
+    // Skill a has just enough, and b has only a blank form.
+    write_file("needs", "a: 2\nb: 1\n")
+    files = [("forms/old/job", "Task:"), ("p/a/1", "1"), ("p/a/week/2", "2"), ("p/b/job", "Task:")]
+    for (name, text) in files { write_file(name, text) }
+
+    command = "{usual} 1 --blank forms"
+    healthy = run_command(command)
+    call = each(0..=120)
+    main_host().edit_disk(disk => { disk.failing_calls = [call] })
+    result = run_command(command)
+
+    if call == 120 {
+      var is_pending = false
+      main_host().edit_disk(disk => { is_pending = not disk.failing_calls.is_empty() })
+      expect is_pending and result == healthy  // So no call was left out.
+    }
+
+    if result.stdout.is_empty() {
+      expect result.exit_code == 2 and result.stderr.starts_with("evidence: ")
+      return
+    }
+
+    expect result.exit_code == 1 and result.stdout.contains("\nb: 0 of 1, short by 1\n")
+    if not result.stdout.contains("\na: 2 of 2, enough\n") {
+      shortfall = result.stdout.split_text("\n\n").get(1) else ""
+      expect shortfall.lines()[0].ends_with(": a")
+      expect shortfall.contains("what couldn't be read:\n  not read         a")
+    }
+  })
+}
