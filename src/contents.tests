@@ -61,3 +61,12 @@ test "a blank form that can't be read is a failure" {
   file_details.chmod("forms/old", 0)
   expect blank_forms("forms") fails UnreadableBlank { why: :unreadable_folder(:denied), .. }
 }
+
+test "a folder of blank forms may have clutter, but not a link to a form that's gone" {
+  Fs.write_file("forms/job", "Job:")
+  Fs.write_file("forms/.DS_Store", "clutter")
+  Fs.write_file("forms/empty", "")
+  expect blank_forms("forms") == [sha256.sha256("Job:")]
+  file_details.make_symlink("gone", "forms/task")
+  expect blank_forms("forms") fails UnreadableBlank { why: :broken_link("gone"), .. }
+}

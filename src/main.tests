@@ -1,6 +1,8 @@
 // These tests run the real main on a simulated machine.
+import random
 import sim
 import server/scenarios { CommandResult, main_host, run_command, start_command, write_file }
+import ./problem { Problem }
 
 const usual = "p --needs needs --blank form --max-uses"
 
@@ -93,6 +95,18 @@ test "the search goes past the quick answer, with or without --exhaustive" with 
     expect result.stdout.starts_with("Skills with enough evidence: 2 of 3\n")
     expect result.exit_code == 1 and not result.stdout.contains("cut short")
   })
+}
+
+test "the usual limit is enough for 50 skills that take a long search" {
+  var rng = random.new(1), problem = Problem { needs: List.filled(50, 4), filed: [], max_uses: 1 }
+  for piece in 0..150 {
+    var skills: List<Size> = [piece % 50]
+    skills.push_unique(rng.below(50))
+    problem.filed.push(skills)
+  }
+
+  expect not allocation.allocate(problem, max_steps: 100_000).completes_most
+  expect allocation.allocate(problem, search_steps).completes_most
 }
 
 fn refusal(message: Str) -> CommandResult {

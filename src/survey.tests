@@ -12,6 +12,7 @@ test "copies and links are one piece, and blank or unreadable files are none" {
     ("b/1", "photo"),
     ("b/2", "private"),
     ("c/1", "other"),
+    (".git/config", "other"),
     ("loose", "other"),
   ]
   for (name, text) in files { Fs.write_file("top/{name}", text) }
