@@ -94,7 +94,6 @@ fn reaches_all(starts: [Size], rivalries: [Rivalry], group: [Size], either_way: 
 
   var reached = copy starts, next: Size = 0
   while next < reached.size {
-    invariant if starts.is_empty() { reached.is_empty() }
     invariant every part: List<Size> {
       if is_within(starts, part) and not leaves(rivalries, part, either_way) {
         is_within(reached, part)
@@ -104,12 +103,6 @@ fn reaches_all(starts: [Size], rivalries: [Rivalry], group: [Size], either_way: 
     skill = reached[next]
     next += 1
     for rivalry in rivalries {
-      invariant every part: List<Size> {
-        if is_within(starts, part) and not leaves(rivalries, part, either_way) {
-          is_within(reached, part) and part.has(skill)
-        }
-      }
-
       if rivalry.taker == skill { reached.push_unique(rivalry.holder) }
       if either_way and rivalry.holder == skill { reached.push_unique(rivalry.taker) }
     }

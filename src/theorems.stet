@@ -96,18 +96,11 @@ pub proof fn no_more_places(
     group_gains_nothing(problem, served, group, other)
   }
 
-  prove groups.sum(group => group.sum(skill => gain(served, other, skill))) <= 0
-  prove all_skills(problem).sum(skill => groups_with(groups, skill) * gain(served, other, skill))
-    <= 0
   sum_le(
     all_skills(problem),
     skill => min(given(other, skill), need(problem, skill))
       - min(given(served, skill), need(problem, skill)),
     skill => groups_with(groups, skill) * gain(served, other, skill),
-  )
-  prove places(problem, other) - places(problem, served) == all_skills(problem).sum(
-    skill => min(given(other, skill), need(problem, skill))
-      - min(given(served, skill), need(problem, skill))
   )
 }
 
@@ -137,9 +130,6 @@ pub proof fn places_add_up(problem: Problem, served: [List<Size>], counts: [Size
   }
 
   claim places(problem, served) == counts.sum()
-
-  prove all_skills(problem).map(skill => min(given(served, skill), need(problem, skill)))
-    == counts.map(count => Int(count))
 }
 
 pub proof fn split_has_each_once(group: [Size], one: [Size], other: [Size]) {
@@ -148,10 +138,6 @@ pub proof fn split_has_each_once(group: [Size], one: [Size], other: [Size]) {
   claim every skill in group { one.has(skill) != other.has(skill) }
   claim every skill in one { group.has(skill) }
   claim every skill in other { group.has(skill) }
-
-  permutation_distinct(one + other, group, skill => skill)
-  prove every at, skill in one { (one + other)[at] == skill }
-  prove every at, skill in other { (one + other)[one.size + at] == skill }
 }
 
 // A part that wants a piece from outside it could have more than it was given.
@@ -169,14 +155,9 @@ proof fn rivalry_leaves_room(
   holders = served[rivalry.piece]
   if holders.find(rivalry.holder) is some(at) {
     swapped = served.with_item_at(rivalry.piece, holders.with_item_at(at, rivalry.taker))
-    prove is_allowed(problem, swapped)
     supply_is_a_ceiling(problem, swapped, part)
     prove every skill in part {
       given(swapped, skill) == given(served, skill) + Int(skill == rivalry.taker)
-    }
-
-    if part.find(rivalry.taker) is some(position) {
-      sum_differs_at(part, position, skill => given(swapped, skill), skill => given(served, skill))
     }
   }
 }
@@ -191,10 +172,6 @@ proof fn part_is_no_shorter(problem: Problem, served: [List<Size>], part: [Size]
   }
 
   supply_is_a_ceiling(problem, served, part)
-  prove given_to_group(served, part) <= need_of_group(problem, part)
-  prove if has_short_skill(problem, served, part) {
-    given_to_group(served, part) < need_of_group(problem, part)
-  }
 
   prove every rivalry: Rivalry {
     if is_real(problem, served, rivalry)
@@ -222,14 +199,7 @@ pub proof fn linked_group_is_indivisible(problem: Problem, served: [List<Size>],
       }
     }
   } by {
-    split_has_each_once(group, one, other)
     part_is_no_shorter(problem, served, one)
     part_is_no_shorter(problem, served, other)
-    permutation_sum(one + other, group, skill => given(served, skill))
-    permutation_sum(one + other, group, skill => need(problem, skill))
-    prove given_to_group(served, one) + given_to_group(served, other)
-      == given_to_group(served, group)
-    prove need_of_group(problem, one) + need_of_group(problem, other)
-      == need_of_group(problem, group)
   }
 }
