@@ -55,12 +55,25 @@ Finding the most skills that can be completed together is NP-hard. It's usually 
 ## How sure it is
 
 **Proved:**
-- Among the files that were read, those with the same SHA-256 make one piece, which belongs to just the skills that they were filed under. No piece has a supplied blank form's SHA-256.
-- The survey makes no call that changes a file.
+- Among the files that were found and read, two are the same piece exactly when they have the same SHA-256. One that has a blank form's SHA-256 is marked as a blank form, and every other one is a piece.
+- The allocation works from just those pieces, each under just the skills whose folders have it. No piece is made up.
+- The survey gets the blanks that were read from every `--blank`, and no others, and the reuse limit and needs that were read. The report gets that survey and its allocation.
+- Each shortfall's section has a row for everything that was noted as unreadable in any of its members' folders.
+- With `--exhaustive`, the search never reports that it was cut short.
+- The program makes no call that changes a file.
+
+These start from what the walk listed and the hashes that were read, and stop before the report's rows are joined and printed. They take equal hashes to mean equal contents.
 
 **Checked on every run,** by a check that's proved to imply these for the pieces that were found. The program stops rather than report an allocation that fails it.
 - No piece exceeds the reuse limit, serves a skill twice, or serves one that it wasn't filed under.
-- There's a shortfall exactly when no allocation could fill every requirement.
-- Every short skill is in a group. Each group has less than it needs, and no allocation would give it more.
+- The verdict is a shortfall exactly when no allocation could fill every requirement.
+- No allocation fills more places, even if the search was cut short.
+- Every short skill is in a group, and no skill is in two. Each group has less than it needs, and no allocation would give it more.
+- All of a group's members compete. However it's split in two, the parts' shortfalls add up to less than the group's.
 
-**Only tested:** that the allocation passes that check, and completes the most skills and fills the most places possible (against exhaustive models); reading the list of needs; finding and hashing files, following links and noting what can't be read; passing the files and blanks to the proved steps; and the report's text and the exit code.
+**Only tested:**
+- That the allocation passes that check, and completes the most skills possible, against exhaustive models.
+- Reading the command line and the list of needs.
+- Finding and hashing files and blank forms, following links, and noting what can't be read. The tests fail each disk call in turn, and change a file before each file operation. Denied permissions are tested on a simulated disk only.
+- The report's wording and numbers, and which pieces it calls contested. Generated portfolios' shortfalls and rows are compared with a model.
+- The exit code for each verdict.
