@@ -76,4 +76,4 @@ These start from what the walk listed and the hashes that were read, and stop be
 - Reading the command line and the list of needs.
 - Finding and hashing files and blank forms, following links, and noting what can't be read. The tests fail each disk call in turn, and change a file before each file operation. Denied permissions are tested on a simulated disk only.
 - The report's wording and numbers, and which pieces it calls contested. Generated portfolios' shortfalls and rows are compared with a model.
-- The exit code for each verdict.
+- That a valid portfolio gets a verdict and not a refusal, and the exit code for each verdict.
