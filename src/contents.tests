@@ -46,6 +46,14 @@ test "a file that's emptied after the walk isn't evidence" {
   expect read_each(tree, entries).values() == [:unreadable(:changed)]
 }
 
+test "a copy that has grown since the walk isn't evidence, since it's still being made" {
+  Fs.write_file("top/a/copy", "Job: ")
+  tree = Tree.open("top")
+  entries = tree.walk_folder("a")
+  io.open_to_write("top/a/copy").add("boi")
+  expect read_each(tree, entries).values() == [:unreadable(:changed)]
+}
+
 test "blank forms come from a file, or from all of a folder" {
   Fs.write_file("forms/job", "Job:")
   Fs.write_file("forms/old/job", "Task:")
