@@ -1,4 +1,4 @@
-import system { FakeDisk }
+import system { FakeDisk, FileTime }
 
 with Fs, Disk, FileInfo, FileControl = FakeDisk.new()
 
@@ -52,6 +52,35 @@ test "a copy that has grown since the walk isn't evidence, since it's still bein
   entries = tree.walk_folder("a")
   io.open_to_write("top/a/copy").add("boi")
   expect read_each(tree, entries).values() == [:unreadable(:changed)]
+}
+
+type Offset = Int where 0 <= it <= 12
+type Edit = resize(Offset) | write(Offset) | replace | remove
+
+test "whatever is done to a file after the walk, it's read as it was listed or not at all" (
+  edits: List<Edit>,
+) {
+  path: Path = "top/a/1"
+  Fs.write_file("top/a/1", "Job: gate")
+  Fs.write_file("top/a/2", "Job: boiler")
+  yesterday = FileTime.of(Clock.now() - 24h)
+  file_details.set_times(path, yesterday, yesterday)
+  tree = Tree.open("top")
+  entries = tree.walk_folder("a")
+
+  for change in edits {
+    match change {
+      :resize(size) => io.open_to_write(path).resize(size)
+      :write(at) => io.open_to_write(path).write_at(at, "x")
+      :replace => io.save(path, "Job: pump")
+      :remove => io.remove(path)
+    }
+  }
+
+  [edited, untouched] = read_each(tree, entries).values() else panic("there are two files")
+  expect untouched == :read(sha256.sha256("Job: boiler"))
+  expect edited == :read(sha256.sha256("Job: gate"))
+    or (edited is :unreadable(_) and not edits.is_empty())
 }
 
 test "blank forms come from a file, or from all of a folder" {

@@ -224,6 +224,25 @@ test "a copy that's emptied or overwritten at any point isn't another piece" wit
   })
 }
 
+test "a blank form that's emptied at any point isn't said to have been used" with scenarios {
+  with_portfolio(() => {
+    write_file("needs", "a: 1")
+    for name in ["forms/job", "p/a/job"] { write_file(name, "Task:") }
+
+    operation = each(1..=90)
+    (result, change) = sim.pause_at_file_operation(
+      operation,
+      1m,
+      () => run_command("p --needs needs --max-uses 1 --blank forms"),
+      _ => write_file("forms/job", ""),
+    )
+
+    if operation == 90 { expect change is none and result.exit_code == 1 }
+    expect result.stdout.contains("Blank forms supplied: 1\n")
+      == result.stdout.contains("blank form       a/job\n")
+  })
+}
+
 test "whichever disk call fails, no blank counts and no shortfall goes unexplained" with scenarios {
   with_portfolio(() => {
     // Skill a has just enough, and b has only a blank form.
