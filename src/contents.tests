@@ -54,6 +54,16 @@ test "a copy that has grown since the walk isn't evidence, since it's still bein
   expect read_each(tree, entries).values() == [:unreadable(:changed)]
 }
 
+test "a file that reads short isn't evidence, even if its size and time are then put back" {
+  Fs.write_file("top/a/1", "Job: gate")
+  stat = io.stat("top/a/1") else panic("it was just written")
+
+  // It's whole when it's opened, short when the read begins, and whole again afterward.
+  Disk.stat_file.answer_next(:ok(stat))
+  Disk.stat_file.answer_next(:ok(io.Stat { ..stat, size: 4 }))
+  expect contents_of_folder() == [:unreadable(:changed)]
+}
+
 type Offset = Int where 0 <= it <= 12
 type Edit = resize(Offset) | write(Offset) | replace | remove
 

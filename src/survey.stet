@@ -1,9 +1,10 @@
 // Works out what each name in each skill's folder is: a piece, a blank form, or neither.
+import io
 import ./contents { Contents }
 import ./pieces { Digest, Filing }
 import ./problem { MaxUses, Problem }
 import ./requirements { Requirement }
-import ./walk { Entry, FileId, Found, Omission, Tree }
+import ./walk { Entry, Found, Omission, Tree }
 
 pub type Status = piece(Size) | blank_form | omitted(Omission)
 pub data Item { name: Text, status: Status }
@@ -17,7 +18,7 @@ pub data Survey {
 }
 
 // What's on the disk: the entries in each skill's folder, and the contents of those that are files.
-data Scan { folders: List<List<Entry>>, contents: Map<FileId, Contents> }
+data Scan { folders: List<List<Entry>>, contents: Map<io.Stat, Contents> }
 
 pub fn survey(
   portfolio: Path,
@@ -93,7 +94,7 @@ fn Scan.filings(self) -> List<Filing> {
   var filings = List<Filing>()
   for skill, entries in @folders {
     for entry in entries {
-      if entry.found is :file(id) and @contents[id] is :read(digest) {
+      if entry.found is :file(stat) and @contents[stat] is :read(digest) {
         filings.push(Filing { skill, digest })
       }
     }
@@ -106,7 +107,7 @@ fn Scan.filings(self) -> List<Filing> {
 fn Scan.status_of(self, found: Found, merged: Map<Digest, List<Size>>) -> Status {
   match found {
     :omitted(why) => :omitted(why)
-    :file(id) => match @contents[id] {
+    :file(stat) => match @contents[stat] {
       :unreadable(reason) => :omitted(:unreadable(reason))
       :read(digest) => if merged.position(digest) is some(piece) {
         :piece(piece)
@@ -121,7 +122,7 @@ fn Scan.status_of(self, found: Found, merged: Map<Digest, List<Size>>) -> Status
 
 // The entry's contents, if it's a file that could be read.
 spec fn digest_of(scan: Scan, entry: Entry) -> Digest? {
-  if entry.found is :file(id) and scan.contents.get(id) is some(:read(digest)) {
+  if entry.found is :file(stat) and scan.contents.get(stat) is some(:read(digest)) {
     digest
   } else {
     none
@@ -136,7 +137,8 @@ spec fn is_true_of(status: Status, scan: Scan, entry: Entry, blanks: Set<Digest>
     :blank_form => digest_of(scan, entry) is some(digest) and blanks.has(digest)
     :omitted(why) => match entry.found {
       :omitted(found_why) => why == found_why
-      :file(id) => scan.contents.get(id) is some(:unreadable(reason)) and why == :unreadable(reason)
+      :file(stat) =>
+        scan.contents.get(stat) is some(:unreadable(reason)) and why == :unreadable(reason)
     }
   }
 }

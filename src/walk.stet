@@ -3,7 +3,7 @@ import file_details
 import io
 import system { FsError }
 
-// Identifies a file or folder, whichever of its names or links it was reached by.
+// Identifies a folder, whichever of its names or links it was reached by.
 pub data FileId { device: Int, inode: Int }
 
 // Why a name holds no evidence, or none that could be seen.
@@ -18,7 +18,8 @@ pub type Omission =
   | unreadable_folder(FsError)
   | unreadable(FsError)
 
-pub type Found = file(FileId) | omitted(Omission)
+// A file's Stat is the same under all of its names, until the file changes.
+pub type Found = file(io.Stat) | omitted(Omission)
 
 // `name` is relative to the top folder, as in `Welding/week 1/joint.jpg`.
 pub data Entry { name: Text, found: Found }
@@ -116,7 +117,7 @@ fn Tree.visit(self, name: Str) -> Visit {
     :folder if id == @id => :leaf(:omitted(:link_to_top))
     :folder => :folder(id)
     :file if stat.size == 0 => :leaf(:omitted(:empty))
-    :file => :leaf(:file(id))
+    :file => :leaf(:file(stat))
     :link | :pipe | :socket | :char_device | :block_device | :unknown => :leaf(:omitted(:special))
   }
 }
