@@ -122,6 +122,10 @@ test "a mistake in what the coordinator supplies gives no verdict" with scenario
     expect run_command("{usual} 1 --linked form") == refusal("form: it isn't a folder")
     expect run_command("{usual} 0").exit_code == 2
 
+    write_file("lost", "")
+    expect run_command("{usual} 1 --blank lost")
+      == refusal("can't read the blank form lost (empty)")
+
     write_file("forms/old/job", "Task:")
     main_host().edit_disk(disk => { disk.denied = ["forms/old"] })
     expect run_command("{usual} 1 --blank forms")
