@@ -233,17 +233,21 @@ test "a blank form that's emptied at any point isn't said to have been used" wit
     write_file("needs", "a: 1")
     for name in ["forms/job", "p/a/job"] { write_file(name, "Task:") }
 
+    blank = each("forms", "forms/job")
     operation = each(1..=90)
     (result, change) = sim.pause_at_file_operation(
       operation,
       1m,
-      () => run_command("p --needs needs --max-uses 1 --blank forms"),
+      () => run_command("p --needs needs --max-uses 1 --blank {blank}"),
       _ => write_file("forms/job", ""),
     )
 
     if operation == 90 { expect change is none and result.exit_code == 1 }
     expect result.stdout.contains("Blank forms supplied: 1\n")
       == result.stdout.contains("blank form       a/job\n")
+
+    // A form that's named is either discounted, or stops the survey.
+    if blank == "forms/job" { expect result.exit_code is 1 | 2 }
   })
 }
 
