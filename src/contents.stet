@@ -32,6 +32,10 @@ fn contents_of(path: Path, listed: io.Stat) -> Contents {
 // Returns the contents of a blank form, or of all those in a folder.
 pub fn blank_forms(path: Path) -> List<Digest> {
   stat = io.stat(path) else fail io.error(path, :missing)
+  if stat.kind == :file and stat.size == 0 {
+    fail UnreadableBlank { path: path.display(), why: :empty }
+  }
+
   if stat.kind != :folder { return [digest_of(path, stat)] }
 
   tree = Tree.open(path)
