@@ -82,6 +82,14 @@ expect_text 'blank form       b/linked-form'
 expect_text 'blank form       b/page'
 rm p/b/gate.jpg p/b/page
 
+# A link out of a folder of blank forms needs another --blank, and the message says so.
+mkdir templates
+echo 'Task:' > templates/task
+ln -s ../templates/task forms/task
+survey 2 p --blank forms --max-uses 1
+grep -qF 'forms/task (a link to ../templates/task, which is private or needs --blank)' err
+rm forms/task
+
 # The blank forms may be kept in the portfolio.
 mv forms p/forms
 ln -sf ../forms/job p/b/linked-form
