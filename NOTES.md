@@ -22,7 +22,7 @@
 - Empty files, pipes, sockets and devices aren't evidence.
 - A file that can't be read, or that's changed or replaced between being listed and being read to its end, doesn't count. It's noted as an unreadable folder is, and so is a link that's broken or can't be followed.
 - A link that leaves the named folders also gets a line on standard error.
-- A blank form that can't be read, or that changes in that way, stops the survey, since its copies would otherwise count. So does an empty file that `--blank` names. In a folder of blank forms, so does a broken link, but hidden and empty files there are passed over.
+- A blank form that can't be read, or that changes in that way, stops the survey, since its copies would otherwise count. So does an empty file that `--blank` names. In a folder of blank forms, so does a link that's broken or that leads somewhere which needs a `--blank` of its own, but hidden and empty files there are passed over.
 - A skill may need 0 pieces. A list with no skills, or with one skill twice, is refused.
 - When skills can't all be completed, the ones that need fewer pieces, and then the ones listed first, tend to be preferred among equally good allocations. The same portfolio and list always give the same report.
 - Control characters and invalid bytes in a name are shown as U+FFFD.

@@ -119,7 +119,7 @@ fn main() -> u8 {
       Invalid(:line(number, mistake)) => "{options.needs.text()}:{number}: {mistake.message}"
       Invalid(:no_skills) => "{options.needs.text()}: no skills are listed"
       UnreadableBlank(blank) =>
-        "can't read the blank form {blank.path} ({report.describe(blank.why)})"
+        "can't read the blank form {blank.path} ({report.describe(blank.why, "--blank")})"
     })
   }
 

@@ -162,11 +162,12 @@ fn omission_row(name: Str, why: Omission) -> Text {
   row(
     if why.may_hide_evidence() { "not read" } else { "ignored" },
     none,
-    "{name} ({describe(why)})",
+    "{name} ({describe(why, "--linked")})",
   )
 }
 
-pub fn describe(why: Omission) -> Text {
+// `option` is the one that would let a link lead out of the folder that was being walked.
+pub fn describe(why: Omission, option: Str) -> Text {
   match why {
     :no_folder => "there's no such folder"
     :hidden => "hidden"
@@ -174,7 +175,7 @@ pub fn describe(why: Omission) -> Text {
     :special => "not an ordinary file"
     :link_to_top => "a link to the whole portfolio"
     :broken_link(target) => "a broken link to {target}"
-    :unreadable_link(target, :denied) => "a link to {target}, which is private or needs --linked"
+    :unreadable_link(target, :denied) => "a link to {target}, which is private or needs {option}"
     :unreadable_link(target, :invalid) => "a link to {target}, which loops or is too long"
     :unreadable_link(target, reason) => "a link to {target}: {reason}"
     :unreadable_folder(reason) => "unreadable folder: {reason}"
