@@ -139,6 +139,15 @@ test "a mistake in what the coordinator supplies gives no verdict" with scenario
   })
 }
 
+test "a second list or limit is refused, and doesn't replace the first" with scenarios {
+  with_portfolio(() => {
+    write_file("more", "Safety: 1\n")
+    (option, value) = each(("--needs", "more"), ("--max-uses", "2"))
+    expect run_command("{usual} 1 {option} {value}")
+      == refusal("{option} was given twice (see --help)")
+  })
+}
+
 test "a report that can't be written gives no verdict" with scenarios {
   with_portfolio(() => {
     process = start_command("{usual} 2")
