@@ -112,7 +112,7 @@ fn complain(outcome: Outcome, message: Str) -> Outcome {
 }
 
 fn main() -> u8 {
-  options = cli.read<Options>("evidence") catch e { return cli.report(e) }
+  options = cli.read<Options>("evidence", reject_repeats: true) catch e { return cli.report(e) }
   outcome = run(options) catch e {
     complain(:no_survey, match e {
       io.Error(failure) => failure.unquoted()
