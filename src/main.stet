@@ -65,6 +65,14 @@ fn run(options: Options) -> Outcome {
     }
   }
 
+  claim before contents.blank_forms(path) {
+    any form in options.blank { path == form.path() }
+  }
+
+  claim before requirements.parse(text) {
+    last io.read_text(path) returned whole and path == options.needs.path() and whole == text
+  }
+
   // It's that survey's pieces that are allocated, with no limit on the search if it's exhaustive.
   claim before allocation.allocate(problem, max_steps) {
     last survey.survey returned found

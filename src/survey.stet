@@ -34,6 +34,14 @@ pub fn survey(
       and every at, skill in result.skills { skill.name == requirements[at].skill }
   }
 
+  // The scan is of that portfolio, and of those skills in that order.
+  claim before scan_folders(scanned, skills_scanned) {
+    skills_scanned == requirements
+      and last Tree.open(top) returned opened
+      and top == portfolio
+      and opened == scanned
+  }
+
   // Rules 1 and 2, for what the scan found.
   claim if succeeds {
     last scan_folders returned scan and accounts_for_each_entry(result, scan, blanks)
@@ -69,10 +77,12 @@ fn scan_folders(tree: Tree, requirements: [Requirement]) -> Scan {
   // Each skill gets what's in its own folder.
   claim result.folders.size == requirements.size
   claim every skill, entries in result.folders {
-    any Tree.walk_folder(_, name) returned walked {
-      name == requirements[skill].skill and walked == entries
+    any Tree.walk_folder(walked_tree, name) returned walked {
+      walked_tree == tree and name == requirements[skill].skill and walked == entries
     }
   }
+
+  claim last contents.read_each returned hashed and hashed == result.contents
 
   folders = requirements.map(requirement => tree.walk_folder(requirement.skill))
   contents_by_file = contents.read_each(tree, folders.join([]))

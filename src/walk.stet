@@ -38,6 +38,9 @@ pub proof fn ids_tell_files_apart(a: io.Stat, b: io.Stat) {
 
 // Whether there may be evidence behind this that the survey couldn't see.
 pub fn Omission.may_hide_evidence(self) -> Bool {
+  // The report's claims rely on this, so it's stated apart from the cases below.
+  claim result or self is :hidden | :empty | :special | :link_to_top
+
   match self {
     :hidden | :empty | :special | :link_to_top => false
     :no_folder
