@@ -57,7 +57,7 @@ Finding the most skills that can be completed together is NP-hard. It's usually 
 **Proved:**
 - Among the files that were found and read, two are the same piece exactly when they have the same SHA-256. One that has a blank form's SHA-256 is marked as a blank form, and every other one is a piece.
 - The allocation works from just those pieces, each under just the skills whose folders have it. No piece is made up.
-- The survey gets the blanks that were read from every `--blank`, and no others, and the reuse limit and needs that were read. The report gets that survey and its allocation.
+- The survey gets the blanks that were read from every `--blank`, and no others, and the reuse limit and needs that were read. It scans each skill's own folder in the portfolio that was named. The report gets that survey and its allocation.
 - Each shortfall's section has a row for everything that was noted as unreadable in any of its members' folders.
 - With `--exhaustive`, the search never reports that it was cut short.
 - The program makes no call that changes a file.
@@ -74,6 +74,6 @@ These start from what the walk listed and the hashes that were read, and stop be
 **Only tested:**
 - That the allocation passes that check, and completes the most skills possible, against exhaustive models.
 - Reading the command line and the list of needs.
-- Finding and hashing files and blank forms, following links, and noting what can't be read. The tests fail each disk call in turn, and change a file before each file operation. Denied permissions are tested on a simulated disk only.
+- Finding and hashing files and blank forms, following links, and noting what can't be read. The tests fail each disk call in turn, change a file or a blank form before each file operation, and make generated edits to a file between its listing and its reading. A script follows the advice that's given for links that lead outside. Denied permissions are tested on a simulated disk only.
 - The report's wording and numbers, and which pieces it calls contested. Generated portfolios' shortfalls and rows are compared with a model.
 - That a valid portfolio gets a verdict and not a refusal, and the exit code for each verdict.
