@@ -6,6 +6,10 @@ import ./problem { Problem }
 
 const usual = "p --needs needs --blank form --max-uses"
 
+fn with_files(files: [(Str, Str)], scene: fn()) {
+  scenarios.run(main, autostart: false, files: files.map(x => (x.0, x.1.bytes)), scene)
+}
+
 fn with_portfolio(scene: fn()) {
   files = [
     ("needs", "Brazing: 2\nWelding: 2\nSafety: 1\n"),
@@ -20,7 +24,7 @@ fn with_portfolio(scene: fn()) {
     ("p/Safety/mask.jpg", "mask"),
   ]
 
-  scenarios.run(main, autostart: false, files: files.map(x => (x.0, x.1.bytes)), scene)
+  with_files(files, scene)
 }
 
 test "a shortfall names the competing skills, and every file is accounted for" with scenarios {
@@ -68,6 +72,102 @@ test "an unreadable folder is noted beside the shortfall" with scenarios {
     result = run_command("{usual} 2")
     expect result.exit_code == 1
     expect result.stdout.contains("what couldn't be read:\n  not read         Safety (unreadable")
+  })
+}
+
+test "a backup and a thumbnail cache don't complete a skill" with scenarios {
+  files = [
+    ("needs", "Welding: 3\n"),
+    ("p/Welding/gate.txt", "Job: gate\n"),
+    ("p/Welding/gate.txt~", "Job: ga\n"),
+    ("p/Welding/Thumbs.db", "thumbnails\n"),
+  ]
+
+  expected = """
+    Skills with enough evidence: 0 of 1
+    Required places filled: 1 of 3
+    Separate pieces: 1, each usable for 1 skill
+    Blank forms supplied: 0
+
+    Shortfall of 2: Welding
+      It needs 3, and its evidence can supply 1.
+
+    Welding: 1 of 3, short by 2
+      ignored          Welding/Thumbs.db (clutter)
+      counted      #1  Welding/gate.txt
+      ignored          Welding/gate.txt~ (clutter)
+    """
+
+  with_files(files, () => {
+    expect run_command("p --needs needs --max-uses 1")
+      == CommandResult { exit_code: 1, stdout: "{expected}\n" }
+  })
+}
+
+test "a name that only resembles clutter is evidence, and a hidden one is hidden" with scenarios {
+  files = [
+    ("needs", "Welding: 4\n"),
+    ("p/Welding/.gate.txt~", "a\n"),
+    ("p/Welding/Thumbs.db.txt", "b\n"),
+    ("p/Welding/a~b.txt", "c\n"),
+    ("p/Welding/my desktop.ini", "d\n"),
+    ("p/Welding/week 1/DESKTOP.INI", "e\n"),
+    ("p/Welding/week 1/ehThumbs.DB", "f\n"),
+    ("p/Welding/~$gate.docx", "g\n"),
+    ("p/Welding/~notes.txt", "h\n"),
+  ]
+
+  expected = """
+    Skills with enough evidence: 1 of 1
+    Required places filled: 4 of 4
+    Separate pieces: 4, each usable for 1 skill
+    Blank forms supplied: 0
+
+    Welding: 4 of 4, enough
+      ignored          Welding/.gate.txt~ (hidden)
+      counted      #1  Welding/Thumbs.db.txt
+      counted      #2  Welding/a~b.txt
+      counted      #3  Welding/my desktop.ini
+      ignored          Welding/week 1/DESKTOP.INI (clutter)
+      ignored          Welding/week 1/ehThumbs.DB (clutter)
+      ignored          Welding/~$gate.docx (clutter)
+      counted      #4  Welding/~notes.txt
+    """
+
+  with_files(files, () => {
+    expect run_command("p --needs needs --max-uses 1")
+      == CommandResult { exit_code: 0, stdout: "{expected}\n" }
+  })
+}
+
+test "clutter files nothing under its skill, and a skill's own name isn't clutter" with scenarios {
+  files = [
+    ("needs", "Brazing: 1\nWelding~: 1\n"),
+    ("p/Brazing/gate.txt~", "Job: gate\n"),
+    ("p/Brazing/old~/boiler.txt", "Job: boiler\n"),
+    ("p/Welding~/gate.txt", "Job: gate\n"),
+  ]
+
+  expected = """
+    Skills with enough evidence: 1 of 2
+    Required places filled: 1 of 2
+    Separate pieces: 1, each usable for 2 skills
+    Blank forms supplied: 0
+
+    Shortfall of 1: Brazing
+      It needs 1, and its evidence can supply 0.
+
+    Brazing: 0 of 1, short by 1
+      ignored          Brazing/gate.txt~ (clutter)
+      ignored          Brazing/old~ (clutter)
+
+    Welding~: 1 of 1, enough
+      counted      #1  Welding~/gate.txt
+    """
+
+  with_files(files, () => {
+    expect run_command("p --needs needs --max-uses 2")
+      == CommandResult { exit_code: 1, stdout: "{expected}\n" }
   })
 }
 
