@@ -258,7 +258,7 @@ test "a report that can't be written gives no verdict" with scenarios {
 
 // There are few of each, so that generated portfolios have many copies.
 type Folder = a | b | c
-type Content = blank | empty | one | two | three | four
+type Content = blank | empty | clutter | one | two | three | four
 type Need = Int where 0 <= it <= 3
 type Uses = Int where 1 <= it <= 3
 
@@ -290,7 +290,7 @@ test "any portfolio's report agrees with a model" (
     write_file("form", "blank")
     for at, (folder, content) in files {
       write_file(
-        "p/{folder.name}/{content.name}-{at}",
+        "p/{folder.name}/{content.name}-{at}{if content == :clutter { "~" } else { "" }}",
         if content == :empty { "" } else { content.name },
       )
     }
@@ -307,7 +307,7 @@ test "any portfolio's report agrees with a model" (
       .map(line => line[19..].cut('-').0)
     expect counted.size == places and Set.of(counted).size == places
     for content in Content.all {
-      limit = if content is :blank | :empty { 0 } else { max_uses }
+      limit = if content is :blank | :empty | :clutter { 0 } else { max_uses }
       expect counted.count(name => name.ends_with(content.name)) <= limit
     }
   })

@@ -193,17 +193,108 @@ fn Portfolio.check_skills(self, sections: [Str]) {
   expect counted.size == @need(Skill.all) - @groups().sum(group => @need(group) - @supply(group))
 }
 
+// Runs the program's survey on what's on the disk now.
+fn Portfolio.surveyed(self) -> Text {
+  required = Skill.all.map(skill => Requirement { skill: skill.name, need: @needs[Int(skill)] })
+  found = survey.survey(top, required, Set.of([sha256.sha256("blank")]), @max_uses)
+  report.report(found, allocation.allocate(found.problem))
+}
+
 test "every row of any portfolio's report agrees with the model" (seed: u32) {
   portfolio = generate(seed)
   portfolio.write()
-  required =
-    Skill.all.map(skill => Requirement { skill: skill.name, need: portfolio.needs[Int(skill)] })
-  found = survey.survey(top, required, Set.of([sha256.sha256("blank")]), portfolio.max_uses)
-  text = report.report(found, allocation.allocate(found.problem))
+  text = portfolio.surveyed()
 
   groups = portfolio.groups()
   sections = text.split_text("\n\n").list()
   expect sections.size == 1 + groups.size + Skill.all.size
   for at, group in groups { portfolio.check_shortfall(group, sections[1 + at]) }
   portfolio.check_skills(sections[1 + groups.size..])
+}
+
+// What a clutter name may stand for.
+type Clutter =
+  | file
+  | empty_file
+  | private_file
+  | pipe
+  | hard_link
+  | link_to_file
+  | link_to_skill
+  | link_to_top
+  | broken_link
+  | folder
+  | private_folder
+
+fn pick<T: Copy>(edit rng: random.Rng, choices: [T]) -> T { choices[rng.below(choices.size)] }
+
+fn clutter_name(edit rng: random.Rng) -> Text {
+  stem = pick(edit rng, ["", "gate.txt", "week 1", "~", "$", "é"])
+  var listed = ""
+  for byte in pick(edit rng, ["thumbs.db", "ehthumbs.db", "desktop.ini"]).bytes {
+    listed.push_char(Char(pick(edit rng, [byte, byte.upper_ascii()])))
+  }
+
+  pick(edit rng, [listed, "~${stem}", "{stem}~"])
+}
+
+fn Clutter.write(self, name: Str, content: Content, skill: Skill) {
+  path = path_of(name)
+  original = "store/{content.name}"
+  to_top = "../".repeat(name.count("/"))
+  match self {
+    :file | :private_file => Fs.write_file("top/{name}", content.name)
+    :empty_file => Fs.write_file("top/{name}", "")
+    :pipe => file_details.make_pipe(path, 0o600)
+    :hard_link => file_details.make_hard_link(path_of(original), path)
+    :link_to_file => file_details.make_symlink(system.any_path(to_top + original), path)
+    :link_to_skill => file_details.make_symlink(system.any_path(to_top + skill.name), path)
+    :link_to_top => file_details.make_symlink(system.any_path(to_top), path)
+    :broken_link => file_details.make_symlink("gone", path)
+    :folder | :private_folder => Fs.write_file("top/{name}/report", content.name)
+  }
+
+  if self is :private_file | :private_folder { file_details.chmod(path, 0) }
+}
+
+test "adding clutter to any portfolio changes nothing in its report but its own rows" (
+  seed: u32,
+  clutter_seed: u32,
+) {
+  portfolio = generate(seed)
+  portfolio.write()
+  before = portfolio.surveyed()
+
+  // Each folder as the report names it, and where it really is.
+  var folders = List<(Text, Text)>()
+  for skill in Skill.all {
+    for below in ["", "/week", "/week/day"] {
+      folders.push((skill.name + below, skill.name + below))
+    }
+  }
+
+  for at, file in portfolio.files {
+    if file.way == :linked_folder { folders.push(("{file.skill.name}/link-{at}", "store/{at}")) }
+  }
+
+  var rng = random.new(Int(clutter_seed)), added = List<Text>()
+  for _ in 0..=rng.below(8) {
+    (shown, real) = pick(edit rng, folders)
+    name = clutter_name(edit rng)
+    row = "  ignored          {shown}/{name} (clutter)"
+    if added.has(row) { continue }
+    added.push(row)
+
+    io.make_folders(path_of(real))
+    clutter = pick(edit rng, Clutter.all)
+    clutter.write("{real}/{name}", pick(edit rng, Content.all), pick(edit rng, Skill.all))
+  }
+
+  after = portfolio.surveyed()
+  expect after.lines().filter(line => not added.has(line)) == before.lines()
+  expect after.lines().size == before.lines().size + added.size
+  for row in added {
+    heading = "{row[19..20]}: "
+    expect after.split_text("\n\n").any(part => part.starts_with(heading) and part.contains(row))
+  }
 }
