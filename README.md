@@ -50,6 +50,13 @@ It exits with 0 if every skill has enough, 1 for a shortfall, 2 if it couldn't s
 
 Files with the same # number have the same contents. In a competing group, the size of the shortfall is fixed, but which member goes short can be a choice.
 
+Hidden names, which start with a dot, aren't evidence, and nor is clutter. Below a skill's folder, at any depth, a name is clutter if:
+- it is Thumbs.db, ehthumbs.db or desktop.ini, in any mix of ASCII capitals and small letters, or
+- it starts with `~$`, or
+- it ends with `~`.
+
+Whether it's a file, a link or a folder, clutter isn't read or followed, and is never listed beside a shortfall. It has one row under its skill, such as `ignored  Welding/Thumbs.db (clutter)`, which says "hidden" instead if the name is both. Only the name in the skill's folder decides. The same contents under an ordinary name are a piece, filed under just the skills that have such a name for it, and a link with an ordinary name is followed, whatever its target is called. The rule doesn't apply to a skill's own name, to anything else at the portfolio's top, or to what `--blank` names or holds, so a form called job.txt~ is still a blank form.
+
 Finding the most skills that can be completed together is NP-hard. It's usually instant for 50 skills. With many more in one competing group, the search may stop after 5 to 20 seconds, and the report then says so. That never affects whether there's a shortfall, its size or the groups.
 
 ## How sure it is
@@ -75,5 +82,6 @@ These start from what the walk listed and the hashes that were read, and stop be
 - That the allocation passes that check, and completes the most skills possible, against exhaustive models.
 - Reading the command line and the list of needs.
 - Finding and hashing files and blank forms, following links, and noting what can't be read. The tests fail each disk call in turn, change a file or a blank form before each file operation, and make generated edits to a file between its listing and its reading. A script follows the advice that's given for links that lead outside. Denied permissions are tested on a simulated disk only.
+- Telling clutter by its name, and that adding it to a generated portfolio changes nothing in the report but its own rows.
 - The report's wording and numbers, and which pieces it calls contested. Generated portfolios' shortfalls and rows are compared with a model.
 - That a valid portfolio gets a verdict and not a refusal, and the exit code for each verdict.

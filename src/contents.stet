@@ -40,7 +40,9 @@ pub fn blank_forms(path: Path) -> List<Digest> {
 
   tree = Tree.open(path)
   var digests = List<Digest>()
-  for entry in tree.walk(tree.names()) {
+
+  // A form may have a clutter name, and its copies would count if it were skipped.
+  for entry in tree.walk(tree.names(), skips_clutter: false) {
     match entry.found {
       :file(listed) => digests.push(digest_of(tree.path_of(entry.name), listed))
       :omitted(why) => if why.may_hide_evidence() {

@@ -109,7 +109,7 @@ test "a blank form that can't be read is a failure" {
   expect blank_forms("forms") fails UnreadableBlank { why: :unreadable_folder(:denied), .. }
 }
 
-test "a folder of blank forms may have clutter, but not a link to a form that's gone" {
+test "a folder of blank forms may have hidden and empty files, but not a broken link" {
   Fs.write_file("forms/job", "Job:")
   Fs.write_file("forms/.DS_Store", "clutter")
   Fs.write_file("forms/empty", "")

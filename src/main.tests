@@ -171,6 +171,48 @@ test "clutter files nothing under its skill, and a skill's own name isn't clutte
   })
 }
 
+test "a folder at the top with a clutter name is still said to match no skill" with scenarios {
+  with_portfolio(() => {
+    write_file("p/Welding~/gate.txt", "Job: ga")
+    expect run_command("{usual} 1").stdout.contains("\nFolders that match no skill: Welding~\n")
+  })
+}
+
+test "a blank form with a clutter name is still a blank form" with scenarios {
+  files = [
+    ("needs", "Welding: 2\n"),
+    ("p/Welding/gate.txt", "Job: gate\n"),
+    ("p/Welding/next.txt", "Job:\n"),
+    ("forms/job.txt", "Job number:\n"),
+    ("forms/job.txt~", "Job:\n"),
+  ]
+
+  with_files(files, () => {
+    blanks = each("forms", "forms/job.txt --blank forms/job.txt~")
+    expect run_command("p --needs needs --max-uses 1 --blank {blanks}")
+      == short_by_one_blank(supplied: 2)
+  })
+}
+
+// What's said of a skill that needs 2, and has one report and one untouched form.
+fn short_by_one_blank(supplied: Int) -> CommandResult {
+  expected = """
+    Skills with enough evidence: 0 of 1
+    Required places filled: 1 of 2
+    Separate pieces: 1, each usable for 1 skill
+    Blank forms supplied: {supplied}
+
+    Shortfall of 1: Welding
+      It needs 2, and its evidence can supply 1.
+
+    Welding: 1 of 2, short by 1
+      counted      #1  Welding/gate.txt
+      blank form       Welding/next.txt
+    """
+
+  CommandResult { exit_code: 1, stdout: "{expected}\n" }
+}
+
 test "every --blank is discounted, in whatever order they're given" with scenarios {
   with_portfolio(() => {
     write_file("forms/ladder", "ladder")

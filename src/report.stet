@@ -171,6 +171,7 @@ pub fn describe(why: Omission, option: Str) -> Text {
   match why {
     :no_folder => "there's no such folder"
     :hidden => "hidden"
+    :clutter => "clutter"
     :empty => "empty"
     :special => "not an ordinary file"
     :link_to_top => "a link to the whole portfolio"

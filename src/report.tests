@@ -99,6 +99,7 @@ test "a piece is contested only if more of the group want it than it may serve" 
 test "each omission is explained, and is beside the shortfall if it may hide evidence" {
   cases: List<(Omission, Text, Bool)> = [
     (:hidden, "hidden", false),
+    (:clutter, "clutter", false),
     (:empty, "empty", false),
     (:special, "not an ordinary file", false),
     (:link_to_top, "a link to the whole portfolio", false),

@@ -10,6 +10,7 @@ pub data FileId { device: Int, inode: Int }
 pub type Omission =
   | no_folder
   | hidden
+  | clutter  // such as a backup or a thumbnail cache
   | empty
   | special  // a pipe, a socket or a device
   | link_to_top
@@ -39,10 +40,10 @@ pub proof fn ids_tell_files_apart(a: io.Stat, b: io.Stat) {
 // Whether there may be evidence behind this that the survey couldn't see.
 pub fn Omission.may_hide_evidence(self) -> Bool {
   // The report's claims rely on this, so it's stated apart from the cases below.
-  claim result or self is :hidden | :empty | :special | :link_to_top
+  claim result or self is :hidden | :clutter | :empty | :special | :link_to_top
 
   match self {
-    :hidden | :empty | :special | :link_to_top => false
+    :hidden | :clutter | :empty | :special | :link_to_top => false
     :no_folder
       | :broken_link(_)
       | :unreadable_link(_, _)
@@ -67,10 +68,10 @@ pub fn Tree.names(self) -> List<Text> { io.list_names(@top).filter(name => not i
 
 pub fn Tree.is_folder(self, name: Str) -> Bool { @visit(name) is :folder(_) }
 
-// Returns all that's in one of the top folder's folders, or else the reason that it can't.
+// Returns all that's in a skill's folder, or else the reason that it can't.
 pub fn Tree.walk_folder(self, name: Str) -> List<Entry> {
   omission: Omission = match @visit(name) {
-    :folder(_) => return @walk([name])
+    :folder(_) => return @walk([name], skips_clutter: true)
     :leaf(:file(_) | :omitted(:empty | :special | :unreadable(:missing))) => :no_folder
     :leaf(:omitted(other)) => other
   }
@@ -80,7 +81,7 @@ pub fn Tree.walk_folder(self, name: Str) -> List<Entry> {
 
 // Returns all that's at or below these names, sorted. A folder is listed once however many links
 // lead to it, which also ends any loop. Going breadth first gives it its shallowest name.
-pub fn Tree.walk(self, names: [Text]) -> List<Entry> {
+pub fn Tree.walk(self, names: [Text], skips_clutter: Bool) -> List<Entry> {
   var entries = List<Entry>(), listed = Set<FileId>(), waiting = Deque<Text>()
   for name in names { waiting.push_back(name) }
 
@@ -99,6 +100,8 @@ pub fn Tree.walk(self, names: [Text]) -> List<Entry> {
           below = "{name}/{child}"
           if is_hidden(child) {
             entries.push(Entry { name: below, found: :omitted(:hidden) })
+          } else if skips_clutter and is_clutter(child) {
+            entries.push(Entry { name: below, found: :omitted(:clutter) })
           } else {
             waiting.push_back(below)
           }
@@ -133,3 +136,10 @@ fn explain(path: Path, reason: FsError) -> Omission {
 }
 
 fn is_hidden(name: Str) -> Bool { name.starts_with(".") }
+
+// Editors and Windows leave these behind, so they aren't something that the apprentice filed.
+fn is_clutter(name: Str) -> Bool {
+  name.lower_ascii() is "thumbs.db" | "ehthumbs.db" | "desktop.ini"
+    or name.starts_with("~$")
+    or name.ends_with("~")
+}

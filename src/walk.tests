@@ -26,6 +26,25 @@ test "lists files at any depth, and says why others don't count" {
   ]
 }
 
+test "a name that's nearly clutter is listed as a file" {
+  name = each("thumbs.d", "xthumbs.db", "desktop.ini ", "des\u{212a}top.ini", "$~a", "a~$", "~a")
+  add_files(["a/{name}"])
+  expect listing("a") == [("a/{name}", none)]
+}
+
+test "a link with an ordinary name is followed, even to clutter" {
+  add_files(["a/1~", "a/old~/2", "a/old~/2~"])
+  file_details.make_symlink("1~", "top/a/1")
+  file_details.make_symlink("old~", "top/a/to old")
+  expect listing("a") == [
+    ("a/1", none),
+    ("a/1~", :clutter),
+    ("a/old~", :clutter),
+    ("a/to old/2", none),
+    ("a/to old/2~", :clutter),
+  ]
+}
+
 test "hard and symbolic links are the file that they lead to" {
   add_files(["a/1"])
   file_details.make_hard_link("top/a/1", "top/a/2")

@@ -49,6 +49,18 @@ expect_text 'a/pipe (not an ordinary file)'
 survey 0 p --blank forms --max-uses 2
 snapshot | diff before -
 
+# Clutter only adds its own rows. It isn't followed, so a link out draws no complaint.
+survey 1 p --blank forms --max-uses 1
+mv out tidy
+echo 'Job: boil' > "p/a/$(printf 'not\377utf8~')"
+echo thumbnails > p/a/week/THUMBS.DB
+ln -s /dev/zero 'p/b/~$endless'
+survey 1 p --blank forms --max-uses 1
+[ "$(grep -c '^  ignored .* (clutter)$' out)" = 3 ]
+grep -v '(clutter)$' out | diff tidy -
+[ ! -s err ]
+rm p/a/*~ p/a/week/THUMBS.DB 'p/b/~$endless'
+
 # A link may lead to a folder elsewhere in the portfolio, however the portfolio is named.
 echo joint > p/photos/joint.jpg
 ln -s ../photos p/b/photos
