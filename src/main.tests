@@ -179,15 +179,9 @@ test "a folder at the top with a clutter name is still said to match no skill" w
 }
 
 test "a blank form with a clutter name is still a blank form" with scenarios {
-  files = [
-    ("needs", "Welding: 2\n"),
-    ("p/Welding/gate.txt", "Job: gate\n"),
-    ("p/Welding/next.txt", "Job:\n"),
-    ("forms/job.txt", "Job number:\n"),
-    ("forms/job.txt~", "Job:\n"),
-  ]
-
-  with_files(files, () => {
+  with_report_and_form(() => {
+    write_file("forms/job.txt", "Job number:\n")
+    write_file("forms/job.txt~", "Job:\n")
     blanks = each("forms", "forms/job.txt --blank forms/job.txt~")
     expect run_command("p --needs needs --max-uses 1 --blank {blanks}")
       == short_by_one_blank(supplied: 2)
@@ -211,6 +205,50 @@ fn short_by_one_blank(supplied: Int) -> CommandResult {
     """
 
   CommandResult { exit_code: 1, stdout: "{expected}\n" }
+}
+
+fn with_report_and_form(scene: fn()) {
+  files = [
+    ("needs", "Welding: 2\n"),
+    ("p/Welding/gate.txt", "Job: gate\n"),
+    ("p/Welding/next.txt", "Job:\n"),
+  ]
+
+  with_files(files, scene)
+}
+
+fn no_forms(folder: Str) -> CommandResult {
+  refusal("{folder}: there are no blank forms in this folder")
+}
+
+test "a --blank folder that's empty, or has only hidden and empty files, is refused"
+    with scenarios {
+  with_report_and_form(() => {
+    command = "p --needs needs --max-uses 1 --blank forms"
+    main_host().edit_disk(disk => { disk.folders["forms"] = true })
+    expect run_command(command) == no_forms("forms")
+
+    write_file("forms/.job.txt", "Job:\n")
+    write_file("forms/2026/job.txt", "")
+    expect run_command(command) == no_forms("forms")
+  })
+}
+
+test "another --blank doesn't make up for a folder with no forms" with scenarios {
+  with_report_and_form(() => {
+    write_file("job.txt", "Job:\n")
+    write_file("unmounted/.keep", "")
+    blanks = each("job.txt --blank unmounted", "unmounted --blank job.txt")
+    expect run_command("p --needs needs --max-uses 1 --blank {blanks}") == no_forms("unmounted")
+  })
+}
+
+test "a folder is accepted even if another --blank gave all of its forms" with scenarios {
+  with_report_and_form(() => {
+    for name in ["job.txt", "forms/2026/job.txt"] { write_file(name, "Job:\n") }
+    expect run_command("p --needs needs --max-uses 1 --blank job.txt --blank forms")
+      == short_by_one_blank(supplied: 1)
+  })
 }
 
 test "every --blank is discounted, in whatever order they're given" with scenarios {
