@@ -51,10 +51,13 @@ fn run(options: Options) -> Outcome {
       and parsed == listed
   }
 
+  // Every --blank supplies at least one form, or there is no survey.
   claim before survey.survey(_, _, blanks, _) {
     every form in options.blank {
       any contents.blank_forms(path) returned digests {
-        path == form.path() and every digest in digests { blanks.has(digest) }
+        path == form.path()
+          and not digests.is_empty()
+          and every digest in digests { blanks.has(digest) }
       }
     }
   }

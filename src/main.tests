@@ -393,6 +393,44 @@ test "any portfolio's report agrees with a model" (
   })
 }
 
+// What a folder of blank forms may hold.
+table Held      | below: Str       | is_form: Bool {
+  plain         | "job"            | true
+  nested        | "2026/may/job"   | true
+  backup        | "job~"           | true
+  lock          | "~$job"          | true
+  thumbnails    | "Thumbs.db"      | true
+  in_backups    | "old~/job"       | true
+  hidden        | ".job"           | false
+  nested_hidden | "2026/.job"      | false
+  in_hidden     | ".old/job"       | false
+  empty         | "2026/empty job" | false
+}
+
+test "each --blank folder has all its forms discounted, or has none and is refused" (
+  folders: [List<Held>; 2],
+) with scenarios {
+  with_files([("needs", "a: 1")], () => {
+    main_host().edit_disk(disk => {
+      for name in ["p/a", "0", "1"] { disk.folders[name] = true }
+    })
+
+    for at, folder in folders {
+      for held in folder {
+        write_file("{at}/{held.below}", if held == :empty { "" } else { held.name })
+        if held.is_form { write_file("p/a/{held.name}", held.name) }
+      }
+    }
+
+    result = run_command("p --needs needs --max-uses 1 --blank 0 --blank 1")
+    if folders.find_where(folder => not folder.any(held => held.is_form)) is some(at) {
+      expect result == no_forms("{at}")
+    } else {
+      expect result.exit_code == 1 and result.stdout.contains("Separate pieces: 0,")
+    }
+  })
+}
+
 test "a copy that's emptied or overwritten at any point isn't another piece" with scenarios {
   // These take several reads to get through, so a read can see part of each.
   first = "x".repeat(300_000)
@@ -435,8 +473,8 @@ test "a blank form that's emptied at any point isn't said to have been used" wit
     expect result.stdout.contains("Blank forms supplied: 1\n")
       == result.stdout.contains("blank form       a/job\n")
 
-    // A form that's named is either discounted, or stops the survey.
-    if blank == "forms/job" { expect result.exit_code is 1 | 2 }
+    // The form is either discounted, or stops the survey.
+    expect result.exit_code is 1 | 2
   })
 }
 
