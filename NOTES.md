@@ -5,7 +5,6 @@
 - **Does "how often one piece may be reused" include the first use?** The option is called `--max-uses`, and it does: 1 means no reuse. One limit covers every piece.
 - **How is a blank form recognized?** The coordinator supplies the blanks, and a file is untouched if it has exactly the same bytes. A blank that an editor saved again with different bytes counts as evidence.
 - **May a link lead out of the portfolio?** Only into a folder that the coordinator names, since the apprentice makes the links and the coordinator's rights follow them.
-- **Is everything in a `--blank` folder a blank form?** Hidden and empty files there are passed over, so a copy of forms/.old/job counts as evidence unless `--blank` also names forms/.old. A folder with no forms is accepted, and the report says that 0 were supplied. The alternative is to read hidden files and refuse the rest, but then an editor's lock file could stop a survey.
 - **May a portfolio be edited during a survey?** It's taken to be at rest. A half-made copy counts as a piece if it doesn't change between being listed and being read, which may be only milliseconds. The alternative is to set aside files that changed in the last few seconds, but then evidence that was just filed wouldn't count.
 - **Is there a largest file?** No. Every file is read to its end, so a huge one can hold up the survey, even if it's sparse and takes no room.
 
@@ -18,6 +17,7 @@
 6. Whatever couldn't be read is named beside the shortfall that it might explain.
 7. The survey never changes the portfolio.
 8. Adding clutter to a skill's folder changes nothing in the report but its own rows, and never the exit code.
+9. Every `--blank` supplies at least one form, or there is no survey.
 
 ## Other rules
 - Everything below a skill's folder counts for that skill, at any depth, including linked folders. A link to the portfolio's own top folder is ignored. Linux can't follow a path of over 40 links or 4,096 bytes, so what's beyond that is noted as unreadable.

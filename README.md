@@ -42,7 +42,7 @@ Welding: 1 of 2, short by 1
 |-|-|
 | `--needs FILE` | Each skill's folder name, a colon, and how many pieces it needs. Lines that start with # are comments. |
 | `--max-uses N` | How many skills one piece may serve, so 1 means no reuse. |
-| `--blank PATH` | A blank form, or a folder of them. Can be repeated. |
+| `--blank PATH` | A blank form, or a folder of them. Can be repeated. Each has to supply at least one form, or there is no survey. |
 | `--linked FOLDER` | A folder outside the portfolio that its links may lead into. Can be repeated. Other links out of it are reported and not followed. |
 | `--exhaustive` | Never cut short the search for the most skills to complete. |
 
@@ -64,6 +64,7 @@ Finding the most skills that can be completed together is NP-hard. It's usually 
 **Proved:**
 - Among the files that were found and read, two are the same piece exactly when they have the same SHA-256. One that has a blank form's SHA-256 is marked as a blank form, and every other one is a piece.
 - The allocation works from just those pieces, each under just the skills whose folders have it. No piece is made up.
+- There is no survey unless at least one form was read from each `--blank`.
 - The survey gets the blanks that were read from every `--blank`, and no others, and the reuse limit and needs that were read. It scans each skill's own folder in the portfolio that was named. The report gets that survey and its allocation.
 - Each shortfall's section has a row for everything that was noted as unreadable in any of its members' folders.
 - With `--exhaustive`, the search never reports that it was cut short.
@@ -84,4 +85,5 @@ These start from what the walk listed and the hashes that were read, and stop be
 - Finding and hashing files and blank forms, following links, and noting what can't be read. The tests fail each disk call in turn, change a file or a blank form before each file operation, and make generated edits to a file between its listing and its reading. A script follows the advice that's given for links that lead outside. Denied permissions are tested on a simulated disk only.
 - Telling clutter by its name, and that adding it to a generated portfolio changes nothing in the report but its own rows.
 - The report's wording and numbers, and which pieces it calls contested. Generated portfolios' shortfalls and rows are compared with a model.
+- Which files in a `--blank` folder are forms, and that a folder that has one is accepted.
 - That a valid portfolio gets a verdict and not a refusal, and the exit code for each verdict.

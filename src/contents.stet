@@ -12,6 +12,9 @@ pub type Contents = read(Digest) | unreadable(FsError)
 // A blank form that can't be read could be counted as evidence, so that stops the survey.
 pub data UnreadableBlank { path: Text, why: Omission }
 
+// So does a folder with no forms in it, which may be a shared drive that isn't mounted.
+pub data NoBlankForms { folder: Text }
+
 // Reads each file once, however many names it has, on all cores.
 pub fn read_each(tree: Tree, entries: [Entry]) -> Map<io.Stat, Contents> {
   var first_names = Map<io.Stat, Text>()
@@ -31,6 +34,8 @@ fn contents_of(path: Path, listed: io.Stat) -> Contents {
 
 // Returns the contents of a blank form, or of all those in a folder.
 pub fn blank_forms(path: Path) -> List<Digest> {
+  claim if succeeds { not result.is_empty() }
+
   stat = io.stat(path) else fail io.error(path, :missing)
   if stat.kind == :file and stat.size == 0 {
     fail UnreadableBlank { path: path.display(), why: :empty }
@@ -51,6 +56,7 @@ pub fn blank_forms(path: Path) -> List<Digest> {
     }
   }
 
+  if digests.is_empty() { fail NoBlankForms { folder: path.display() } }
   digests
 }
 

@@ -2,7 +2,7 @@ import cli
 import io
 import system
 import ./allocation
-import ./contents { UnreadableBlank }
+import ./contents { NoBlankForms, UnreadableBlank }
 import ./definitions { can_fill_everything }
 import ./pieces { Digest }
 import ./problem { MaxUses }
@@ -131,6 +131,7 @@ fn main() -> u8 {
       Invalid(:no_skills) => "{options.needs.text()}: no skills are listed"
       UnreadableBlank(blank) =>
         "can't read the blank form {blank.path} ({report.describe(blank.why, "--blank")})"
+      NoBlankForms(empty) => "{empty.folder}: there are no blank forms in this folder"
     })
   }
 

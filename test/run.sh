@@ -102,6 +102,12 @@ survey 2 p --blank forms --max-uses 1
 grep -qF 'forms/task (a link to ../templates/task, which is private or needs --blank)' err
 rm forms/task
 
+# A folder with no forms stops the survey, though another has some.
+mkdir 'shared drive'
+survey 2 p --blank forms --blank 'shared drive' --max-uses 1
+[ ! -s out ]
+grep -qF 'shared drive: there are no blank forms' err
+
 # The blank forms may be kept in the portfolio.
 mv forms p/forms
 ln -sf ../forms/job p/b/linked-form
