@@ -50,6 +50,10 @@ It exits with 0 if every skill has enough, 1 for a shortfall, 2 if it couldn't s
 
 Files with the same # number have the same contents. In a competing group, the size of the shortfall is fixed, but which member goes short can be a choice.
 
+Survey a portfolio while nobody is editing it, since a half-made copy can count as a separate piece.
+
+A file is an untouched blank form only if it has exactly a supplied form's bytes. A blank form that's saved again with different bytes counts as evidence. Hidden files in a `--blank` folder aren't blank forms, and nor are empty ones or those in a hidden folder, so give a hidden form its own `--blank`. If any `--blank` folder has no form at any depth, as when a shared drive isn't mounted, the survey says "no blank forms" and exits with 2.
+
 Hidden names, which start with a dot, aren't evidence, and nor is clutter. Below a skill's folder, at any depth, a name is clutter if:
 - it is Thumbs.db, ehthumbs.db or desktop.ini, in any mix of ASCII capitals and small letters, or
 - it starts with `~$`, or
@@ -64,7 +68,7 @@ Finding the most skills that can be completed together is NP-hard. It's usually 
 **Proved:**
 - Among the files that were found and read, two are the same piece exactly when they have the same SHA-256. One that has a blank form's SHA-256 is marked as a blank form, and every other one is a piece.
 - The allocation works from just those pieces, each under just the skills whose folders have it. No piece is made up.
-- There is no survey unless at least one form was read from each `--blank`.
+- Each `--blank` is checked on every run, and there is no survey unless it gave at least one form. Finding the forms is only tested.
 - The survey gets the blanks that were read from every `--blank`, and no others, and the reuse limit and needs that were read. It scans each skill's own folder in the portfolio that was named. The report gets that survey and its allocation.
 - Each shortfall's section has a row for everything that was noted as unreadable in any of its members' folders.
 - With `--exhaustive`, the search never reports that it was cut short.
