@@ -1,19 +1,21 @@
 # Notes
 
 ## Open questions about the spec
-- **Should a `--blank` folder that holds only clutter be refused?** The clutter rule doesn't apply there, so a lone Thumbs.db or desktop.ini is a form, and the survey goes ahead without the real ones. The alternative is to discount such files but not let them be a folder's only forms, which would refuse a folder that has just job.txt~.
-- **Does rule 8 cover clutter that something else names?** It's taken not to. Adding gate.txt~ can mend a broken link with an ordinary name, which is then followed. And clutter that's added to a `--blank` folder is one more form, even if that folder is inside a skill's.
+- **Is a repeated ruling that matches nothing listed once, or for each of its lines?** It's listed for each, so that the coordinator can find them all. "Counts once" is taken to be about uses and places.
+- **Does a ruling that names a skill fit a piece in another skill's folder?** It's taken not to. If two different pieces have one fingerprint, a ruling is refused only if both are in the folder that it names, or if it names none.
 
 ## Rules that must always hold
 1. The same contents count as one piece, however many names, copies or links they have.
 2. An untouched blank form never counts as evidence, whatever the form is called.
 3. A piece only serves skills that it was filed under, never serves one twice, and never exceeds the reuse limit.
-4. Nobody is told that they're short of evidence when some allocation would fill every requirement.
+4. Nobody is told that they're short of evidence when some allocation that keeps the rulings would fill every requirement.
 5. A group that's said to compete really has too little evidence, and all of its members do compete. Every short skill is in exactly one.
 6. Whatever couldn't be read is named beside the shortfall that it might explain.
 7. The survey never changes the portfolio.
-8. Adding clutter to a skill's folder changes nothing in the report but its own rows, and never the exit code.
-9. Every `--blank` supplies at least one form, or there is no survey.
+8. Adding clutter to a skill's folder changes nothing in the report but its own rows, and never the exit code. There are two exceptions: it can mend a broken link with an ordinary name, and in a `--blank` folder it's one more form, even if that folder is inside a skill's.
+9. Every `--blank` supplies at least one form, or there is no survey. A folder has to supply one that isn't called Thumbs.db, ehthumbs.db or desktop.ini.
+10. Rejected contents never count where they're rejected, under any name.
+11. A signed piece serves its skill while it's evidence there, whatever else is filed, and never exceeds the reuse limit.
 
 ## Other rules
 - The allocation completes as many skills as it can, and then fills as many of the remaining places as it can.
@@ -27,5 +29,8 @@
 - A name in a skill's folder that's clutter says so, even if it has a blank form's contents or `--blank` names it.
 - Any option but `--blank` and `--linked` is refused if it's given twice.
 - A skill may need 0 pieces. A list with no skills, or with one skill twice, is refused.
-- When skills can't all be completed, the ones that need fewer pieces, and then the ones listed first, tend to be preferred among equally good allocations. The same portfolio and list always give the same report.
+- When skills can't all be completed, the ones that need fewer pieces beyond their signed ones, and then the ones listed first, tend to be preferred among equally good allocations. The same portfolio, list and rulings always give the same report.
+- In a ruling, `reject` and `sign` are in small letters, and any run of spaces or tabs separates the words.
+- The rulings' lines are checked before the portfolio is read, so a mistake in any of them is reported before a ruling that fits two pieces.
+- A contested piece's row gives its name in the first member that competes for it, and not in one that it's signed for.
 - Control characters and invalid bytes in a name are shown as U+FFFD.
