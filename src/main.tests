@@ -188,6 +188,16 @@ test "a blank form with a clutter name is still a blank form" with scenarios {
   })
 }
 
+test "a form with a clutter name isn't skipped in a --blank folder's subfolder" with scenarios {
+  with_report_and_form(() => {
+    name = each("job.txt~", "~$job.txt", "Thumbs.db", "old~/job.txt")
+    write_file("forms/job.txt", "Job number:\n")
+    write_file("forms/2026/" + name, "Job:\n")
+    expect run_command("p --needs needs --max-uses 1 --blank forms")
+      == short_by_one_blank(supplied: 2)
+  })
+}
+
 // What's said of a skill that needs 2, and has one report and one untouched form.
 fn short_by_one_blank(supplied: Int) -> CommandResult {
   expected = """
