@@ -52,7 +52,7 @@ Files with the same # number have the same contents. In a competing group, the s
 
 Survey a portfolio while nobody is editing it, since a half-made copy can count as a separate piece.
 
-A file is an untouched blank form only if it has exactly a supplied form's bytes. A blank form that's saved again with different bytes counts as evidence. Hidden files in a `--blank` folder aren't blank forms, and nor are empty ones or those in a hidden folder, so give a hidden form its own `--blank`. If any `--blank` folder has no form at any depth, as when a shared drive isn't mounted, the survey says "no blank forms" and exits with 2.
+A file is an untouched blank form only if it has exactly a supplied form's bytes. A blank form that's saved again with different bytes counts as evidence. Hidden files in a `--blank` folder aren't blank forms, and nor are empty ones or those in a hidden folder, so give a hidden form its own `--blank`. If any `--blank` folder has no form at any depth, as when a shared drive isn't mounted, the survey says "no blank forms" and exits with 2. So it does if all of a folder's forms are called Thumbs.db, ehthumbs.db or desktop.ini, in any mix of capitals. Beside other forms, those are still forms.
 
 Hidden names, which start with a dot, aren't evidence, and nor is clutter. Below a skill's folder, at any depth, a name is clutter if:
 - it is Thumbs.db, ehthumbs.db or desktop.ini, in any mix of ASCII capitals and small letters, or

@@ -12,7 +12,8 @@ pub type Contents = read(Digest) | unreadable(FsError)
 // A blank form that can't be read could be counted as evidence, so that stops the survey.
 pub data UnreadableBlank { path: Text, why: Omission }
 
-// So does a folder with no forms in it, which may be a shared drive that isn't mounted.
+// So does a folder with no forms in it, which may be a shared drive that isn't mounted. Nor is
+// it enough to have just the files that Windows leaves in a folder.
 pub data NoBlankForms { folder: Text }
 
 // Reads each file once, however many names it has, on all cores.
@@ -44,19 +45,23 @@ pub fn blank_forms(path: Path) -> List<Digest> {
   if stat.kind != :folder { return [digest_of(path, stat)] }
 
   tree = Tree.open(path)
-  var digests = List<Digest>()
+  var digests = List<Digest>(), has_real_form = false
 
   // A form may have a clutter name, and its copies would count if it were skipped.
   for entry in tree.walk(tree.names(), skips_clutter: false) {
     match entry.found {
-      :file(listed) => digests.push(digest_of(tree.path_of(entry.name), listed))
+      :file(listed) => {
+        digests.push(digest_of(tree.path_of(entry.name), listed))
+        own_name = entry.name.cut_last('/').1 else entry.name
+        if not walk.is_made_by_windows(own_name) { has_real_form = true }
+      }
       :omitted(why) => if why.may_hide_evidence() {
         fail UnreadableBlank { path: tree.path_of(entry.name).display(), why }
       }
     }
   }
 
-  if digests.is_empty() { fail NoBlankForms { folder: path.display() } }
+  if not has_real_form { fail NoBlankForms { folder: path.display() } }
   digests
 }
 

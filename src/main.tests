@@ -244,6 +244,22 @@ test "a --blank folder that's empty, or has only hidden and empty files, is refu
   })
 }
 
+test "a --blank folder with only what Windows leaves behind is refused" with scenarios {
+  with_report_and_form(() => {
+    write_file("forms/Desktop.ini", "[.ShellClassInfo]\n")
+    write_file("forms/2026/Thumbs.db", "thumbnails\n")
+    expect run_command("p --needs needs --max-uses 1 --blank forms") == no_forms("forms")
+  })
+}
+
+test "a form that --blank names may be called Thumbs.db" with scenarios {
+  with_report_and_form(() => {
+    write_file("Thumbs.db", "Job:\n")
+    expect run_command("p --needs needs --max-uses 1 --blank Thumbs.db")
+      == short_by_one_blank(supplied: 1)
+  })
+}
+
 test "another --blank doesn't make up for a folder with no forms" with scenarios {
   with_report_and_form(() => {
     write_file("job.txt", "Job:\n")
@@ -403,21 +419,25 @@ test "any portfolio's report agrees with a model" (
   })
 }
 
-// What a folder of blank forms may hold.
-table Held      | below: Str       | is_form: Bool {
-  plain         | "job"            | true
-  nested        | "2026/may/job"   | true
-  backup        | "job~"           | true
-  lock          | "~$job"          | true
-  thumbnails    | "Thumbs.db"      | true
-  in_backups    | "old~/job"       | true
-  hidden        | ".job"           | false
-  nested_hidden | "2026/.job"      | false
-  in_hidden     | ".old/job"       | false
-  empty         | "2026/empty job" | false
+// What a folder of blank forms may hold, and whether that alone gets the folder accepted.
+table Held          | below: Str            | is_form: Bool | suffices: Bool {
+  plain             | "job"                 | true          | true
+  nested            | "2026/may/job"        | true          | true
+  backup            | "job~"                | true          | true
+  lock              | "~$job"               | true          | true
+  thumbnails        | "Thumbs.db"           | true          | false
+  nested_thumbnails | "2026/EHTHUMBS.DB"    | true          | false
+  settings          | "desktop.INI"         | true          | false
+  like_settings     | "my desktop.ini"      | true          | true
+  in_settings       | "old/desktop.ini/job" | true          | true
+  in_backups        | "old~/job"            | true          | true
+  hidden            | ".job"                | false         | false
+  nested_hidden     | "2026/.job"           | false         | false
+  in_hidden         | ".old/job"            | false         | false
+  empty             | "2026/empty job"      | false         | false
 }
 
-test "each --blank folder has all its forms discounted, or has none and is refused" (
+test "each --blank folder has all its forms discounted, or has no real one and is refused" (
   folders: [List<Held>; 2],
 ) with scenarios {
   with_files([("needs", "a: 1")], () => {
@@ -433,7 +453,7 @@ test "each --blank folder has all its forms discounted, or has none and is refus
     }
 
     result = run_command("p --needs needs --max-uses 1 --blank 0 --blank 1")
-    if folders.find_where(folder => not folder.any(held => held.is_form)) is some(at) {
+    if folders.find_where(folder => not folder.any(held => held.suffices)) is some(at) {
       expect result == no_forms("{at}")
     } else {
       expect result.exit_code == 1 and result.stdout.contains("Separate pieces: 0,")

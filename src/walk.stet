@@ -139,7 +139,10 @@ fn is_hidden(name: Str) -> Bool { name.starts_with(".") }
 
 // Editors and Windows leave these behind, so they aren't something that the apprentice filed.
 fn is_clutter(name: Str) -> Bool {
+  is_made_by_windows(name) or name.starts_with("~$") or name.ends_with("~")
+}
+
+// Windows may put these in any folder, even one that has nothing else in it.
+pub fn is_made_by_windows(name: Str) -> Bool {
   name.lower_ascii() is "thumbs.db" | "ehthumbs.db" | "desktop.ini"
-    or name.starts_with("~$")
-    or name.ends_with("~")
 }
