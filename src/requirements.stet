@@ -1,4 +1,5 @@
 // Reads the coordinator's list of skills, which has a line such as `Pipe bending: 3` for each.
+import ./list_file
 
 // `skill` is also the name of the skill's folder.
 pub data Requirement { skill: Text, need: Size }
@@ -13,16 +14,11 @@ pub table Mistake | message: LogLine {
 
 pub type Invalid = line(number: Int, Mistake) | no_skills
 
-const byte_order_mark = "\u{feff}"
-
 pub fn parse(text: Str) -> List<Requirement> {
   var requirements = List<Requirement>(), listed = Set<Text>()
-  for index, written in text.trim_prefix(byte_order_mark).lines() {
-    line = written.trim()
-    if line.is_empty() or line.starts_with("#") { continue }
-
-    requirement = parse_line(line) catch mistake { fail Invalid.line(index + 1, mistake) }
-    if listed.has(requirement.skill) { fail Invalid.line(index + 1, :repeated) }
+  for line in list_file.lines(text) {
+    requirement = parse_line(line.text) catch mistake { fail Invalid.line(line.number, mistake) }
+    if listed.has(requirement.skill) { fail Invalid.line(line.number, :repeated) }
     listed.add(requirement.skill)
     requirements.push(requirement)
   }

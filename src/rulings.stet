@@ -1,0 +1,94 @@
+// Reads the coordinator's rulings, which are lines such as `sign 679fab4fba0898be Welding`.
+import ./list_file { Line }
+import ./problem { MaxUses }
+import ./requirements { Requirement }
+
+// The first 16 hex digits of a SHA-256. Unlike the whole of one, different contents can share it.
+pub type Fingerprint = u64
+
+pub type Ruling =
+  | reject_everywhere(Fingerprint)
+  | reject(Fingerprint, skill: Size)
+  | sign(Fingerprint, skill: Size)
+
+// Each ruling has all of the lines that give it, so one that's repeated counts once.
+pub type Rulings { lines: Map<Ruling, List<Line>> = Map() }
+
+pub table Mistake | message: LogLine {
+  malformed       | "expected `reject FINGERPRINT`, `reject FINGERPRINT SKILL` or `sign FINGERPRINT SKILL`"
+  bad_fingerprint | "a fingerprint has to be 16 hex digits"
+  unlisted_skill  | "this skill isn't in the list of needs"
+  contradiction   | "this fingerprint would be both signed and rejected for one skill"
+  over_limit      | "this fingerprint would be signed for more skills than the reuse limit"
+  over_need       | "this skill would have more fingerprints signed than it needs"
+}
+
+pub data InvalidRuling { line_number: Int, mistake: Mistake }
+
+// How many sign-offs there have been so far.
+data SignOffs { of_fingerprint: Map<Fingerprint, Int>, of_skill: List<Int> }
+
+const spaces = ascii_set(" \t")
+
+// Fails at the first line that can't be kept along with those above it, whatever is filed.
+pub fn parse(text: Str, requirements: [Requirement], max_uses: MaxUses) -> Rulings {
+  var skills = Map<Text, Size>()
+  for skill, requirement in requirements { skills[requirement.skill] = skill }
+
+  var rulings = Rulings {}
+  var sign_offs = SignOffs { of_fingerprint: Map(), of_skill: List.filled(requirements.size, 0) }
+  for line in list_file.lines(text) {
+    {
+      ruling = parse_line(line.text, skills)
+      if rulings.contradicts(ruling, sign_offs) { fail Mistake.contradiction }
+      if ruling is :sign(fingerprint, skill) and not rulings.lines.has(ruling) {
+        sign_offs.of_fingerprint.increment(fingerprint)
+        sign_offs.of_skill[skill] += 1
+        if sign_offs.of_fingerprint[fingerprint] > max_uses { fail Mistake.over_limit }
+        if sign_offs.of_skill[skill] > requirements[skill].need { fail Mistake.over_need }
+      }
+
+      rulings.lines.get_or_insert(ruling, []).push(line)
+    } catch mistake {
+      fail InvalidRuling { line_number: line.number, mistake }
+    }
+  }
+
+  rulings
+}
+
+fn Rulings.contradicts(self, ruling: Ruling, sign_offs: SignOffs) -> Bool {
+  match ruling {
+    :reject_everywhere(fingerprint) => sign_offs.of_fingerprint.has(fingerprint)
+    :reject(fingerprint, skill) => @signs(fingerprint, skill)
+    :sign(fingerprint, skill) => @rejects(fingerprint, skill)
+  }
+}
+
+pub fn Rulings.rejects(self, fingerprint: Fingerprint, skill: Size) -> Bool {
+  @lines.has(:reject_everywhere(fingerprint)) or @lines.has(:reject(fingerprint, skill))
+}
+
+pub fn Rulings.signs(self, fingerprint: Fingerprint, skill: Size) -> Bool {
+  @lines.has(:sign(fingerprint, skill))
+}
+
+fn parse_line(line: Str, skills: Map<Text, Size>) -> Ruling {
+  (verb, some(rest)) = line.cut_in(spaces) else fail Mistake.malformed
+  (digits, name) = rest.trim().cut_in(spaces)
+  match (verb, name) {
+    ("reject", none) => :reject_everywhere(parse_fingerprint(digits))
+    ("reject", some(skill)) => :reject(parse_fingerprint(digits), find_skill(skill, skills))
+    ("sign", some(skill)) => :sign(parse_fingerprint(digits), find_skill(skill, skills))
+    else => fail Mistake.malformed
+  }
+}
+
+fn parse_fingerprint(digits: Str) -> Fingerprint {
+  if digits.size != 16 { fail Mistake.bad_fingerprint }
+  digits.bytes.parse_digits_u64(16) else fail Mistake.bad_fingerprint
+}
+
+fn find_skill(name: Str, skills: Map<Text, Size>) -> Size {
+  skills.get(name.trim()) else fail Mistake.unlisted_skill
+}
