@@ -17,8 +17,9 @@ pub data Allocation {
   completes_most: Bool = true,    // false if another allocation might complete more skills
 }
 
-// Completes as many skills as it can find a way to in about `max_steps`, and then fills as many of
-// the other places as any allocation could. The claims hold however early the search stops.
+// Keeps the sign-offs, completes as many skills as it can find a way to in about `max_steps`, and
+// then fills as many of the other places as any allocation could. The claims hold however early the
+// search stops.
 pub fn allocate(problem: Problem, max_steps: Int? = none) -> Allocation {
   claim is_allowed(problem, result.served)
 
@@ -98,9 +99,17 @@ fn propose(problem: Problem, max_steps: Int?) -> Allocation {
   for skill in choice.skills + skills { matching.fill(skill) }
 
   competition = matching.competition(skills)
+  var served = matching.served, counts = matching.given
+  for piece, signed_skills in problem.signed {
+    for skill in signed_skills {
+      served[piece].push(skill)
+      counts[skill] += 1
+    }
+  }
+
   Allocation {
-    served: matching.served,
-    given: matching.given,
+    served,
+    given: counts,
     groups: competition.groups,
     rivalries: competition.rivalries,
     completes_most: choice.is_most,

@@ -18,15 +18,22 @@ fn try_everything(problem: Problem, piece: Int, counts: [Int], edit best: Best) 
 
   skills = problem.filed[piece]
   for subset in 0..(1 << skills.size) {
-    var next = copy counts, use_count = 0
+    var next = copy counts, use_count = 0, keeps_sign_offs = true
     for at, skill in skills {
-      if (subset >> at) % 2 == 0 { continue }
+      if (subset >> at) % 2 == 0 {
+        if problem.signed.get(piece) is some(signed) and signed.has(skill) {
+          keeps_sign_offs = false
+        }
+
+        continue
+      }
+
       next[skill] += 1
       use_count += 1
     }
 
     // Using a piece less than it could be never does better.
-    if use_count == min(skills.size, problem.max_uses) {
+    if keeps_sign_offs and use_count == min(skills.size, problem.max_uses) {
       try_everything(problem, piece + 1, next, edit best)
     }
   }
@@ -46,14 +53,37 @@ fn small_problem(seed: u32) -> Problem {
   problem
 }
 
+// Signs about a third of what could be signed.
+fn with_sign_offs(problem: Problem, seed: u32) -> Problem {
+  var rng = random.new(Int(seed) + 1), room = copy problem.needs, signed = Map<Size, Set<Size>>()
+  for piece, skills in problem.filed {
+    var chosen = Set<Size>()
+    for skill in skills {
+      if rng.below(3) == 0 and room[skill] > 0 and chosen.size < problem.max_uses {
+        chosen.add(skill)
+        room[skill] -= 1
+      }
+    }
+
+    if not chosen.is_empty() { signed[piece] = chosen }
+  }
+
+  Problem { ..problem, signed }
+}
+
 fn count_met(problem: Problem, allocation: Allocation) -> Int {
   List
     .filled_by(problem.needs.size, skill => Int(allocation.given[skill] == problem.needs[skill]))
     .sum()
 }
 
-test "does as well as trying every allocation" (seed: u32) {
-  problem = small_problem(seed)
+test "does as well as trying every allocation" (seed: u32) { expect_the_best(small_problem(seed)) }
+
+test "does as well as trying every allocation that keeps the sign-offs" (seed: u32) {
+  expect_the_best(with_sign_offs(small_problem(seed), seed))
+}
+
+fn expect_the_best(problem: Problem) {
   var best = Best {}
   try_everything(problem, 0, List.filled(problem.needs.size, 0), edit best)
 
@@ -64,6 +94,26 @@ test "does as well as trying every allocation" (seed: u32) {
   for skill in 0..problem.needs.size {
     expect allocation.groups.count(group => group.has(skill)) <= 1
   }
+
+  for piece, skills in problem.signed {
+    served = allocation.served[piece]
+    expect skills.all(skill => served.has(skill)) and served.size <= problem.max_uses
+  }
+}
+
+fn signing(piece: Size, skill: Size) -> Map<Size, Set<Size>> {
+  Map.of_pairs([(piece, Set.of([skill]))])
+}
+
+test "a signed piece isn't swapped for another, though that would complete every skill" {
+  problem = Problem { needs: [1, 1], filed: [[0, 1], [0]], max_uses: 1, signed: signing(0, 0) }
+  expect allocate(problem) == Allocation { served: [[0], []], given: [1, 0], groups: [[1]] }
+}
+
+test "the skill with the fewest places left is preferred" {
+  filed: List<List<Size>> = [[1], [1], [0, 1], [0]]
+  signed = Map.of_pairs<Size, Set<Size>>([(0, Set.of([1])), (1, Set.of([1]))])
+  expect allocate(Problem { needs: [2, 3], filed, max_uses: 1, signed }).given == [1, 3]
 }
 
 test "one skill is completed, rather than two left half done" {
@@ -142,4 +192,26 @@ test "the check refuses a bystander, which has enough without the piece that it 
   right = Allocation { served: [[0], [1]], given: [1, 1], groups: [[0]], rivalries }
   expect is_right(problem, right)
   expect not is_right(problem, Allocation { ..right, groups: [[0, 1]] })
+}
+
+test "the check refuses to drop a sign-off, or to have a skill compete for a signed use" {
+  problem = Problem { needs: [1, 1], filed: [[0, 1]], max_uses: 1, signed: signing(0, 0) }
+  right = Allocation { served: [[0]], given: [1, 0], groups: [[1]] }
+  expect is_right(problem, right)
+
+  wrong = each(
+    Allocation {
+      served: [[1]],
+      given: [0, 1],
+      groups: [[0, 1]],
+      rivalries: [Rivalry { taker: 0, piece: 0, holder: 1 }],
+    },
+    Allocation {
+      ..right,
+      groups: [[0, 1]],
+      rivalries: [Rivalry { taker: 1, piece: 0, holder: 0 }],
+    },
+  )
+
+  expect not is_right(problem, wrong)
 }

@@ -10,6 +10,7 @@ pub fn is_allowed(problem: Problem, served: [List<Size>]) -> Bool {
   for piece, skills in served {
     if skills.size > problem.max_uses or has_repeat(skills) { return false }
     if not skills.all(skill => problem.filed[piece].has(skill)) { return false }
+    if not problem.signed_for(piece).all(skill => skills.has(skill)) { return false }
   }
 
   true
@@ -28,8 +29,12 @@ pub fn is_starved(problem: Problem, served: [List<Size>], group: [Size]) -> Bool
 
   if has_repeat(group) or group.any(skill => skill >= problem.needs.size) { return false }
   given = group.sum(skill => served.count(skills => skills.has(skill)))
-  supply =
-    problem.filed.sum(skills => min(problem.max_uses, group.count(skill => skills.has(skill))))
+  var supply = 0
+  for piece, skills in problem.filed {
+    signed_elsewhere = problem.signed_for(piece).count(skill => not group.has(skill))
+    supply += min(problem.max_uses - signed_elsewhere, group.count(skill => skills.has(skill)))
+  }
+
   given == supply and supply < total_need(problem, group)
 }
 
@@ -80,7 +85,10 @@ fn is_real(problem: Problem, served: [List<Size>], rivalry: Rivalry) -> Bool {
 
   filed = problem.filed.get(rivalry.piece) else return false
   holders = served.get(rivalry.piece) else return false
-  filed.has(rivalry.taker) and not holders.has(rivalry.taker) and holders.has(rivalry.holder)
+  filed.has(rivalry.taker)
+    and not holders.has(rivalry.taker)
+    and holders.has(rivalry.holder)
+    and not problem.is_signed(rivalry.piece, rivalry.holder)
 }
 
 // Whether the rivalries lead from `starts` to each of the group.

@@ -4,12 +4,24 @@
 import ./problem { Problem, Rivalry }
 
 // No piece exceeds its reuse limit, serves one skill twice, or serves one that it wasn't filed
-// under.
+// under. Each serves all that it's signed for.
 pub spec fn is_allowed(problem: Problem, served: [List<Size>]) -> Bool {
   served.size == problem.filed.size and every piece in 0..served.size {
     served[piece].size <= problem.max_uses
       and served[piece].all_distinct(skill => skill)
       and every skill in served[piece] { problem.filed[piece].has(skill) }
+      and every skill in signed(problem, piece) { served[piece].has(skill) }
+  }
+}
+
+// The skills that the piece is signed for.
+pub spec fn signed(problem: Problem, piece: Int) -> [Size] {
+  claim result.all_distinct(skill => skill)
+
+  if Size.of(piece) is some(key) and problem.signed.get(key) is some(skills) {
+    skills.keys()
+  } else {
+    []
   }
 }
 
@@ -54,9 +66,21 @@ pub spec fn members_among(group: [Size], skills: [Size]) -> Int {
   group.count(skill => skills.has(skill))
 }
 
-// Each piece can serve the members that it was filed under, up to the reuse limit.
+pub spec fn outsiders_among(group: [Size], skills: [Size]) -> Int {
+  skills.count(skill => not group.has(skill))
+}
+
+// A piece can serve the members that it was filed under, up to the reuse limit, less the uses that
+// are signed to other skills.
+pub spec fn supply_from(problem: Problem, group: [Size], piece: Int) -> Int {
+  min(
+    problem.max_uses - outsiders_among(group, signed(problem, piece)),
+    members_among(group, problem.filed.get(piece) else []),
+  )
+}
+
 pub spec fn supply(problem: Problem, group: [Size]) -> Int {
-  problem.filed.sum(skills => min(problem.max_uses, members_among(group, skills)))
+  range_list(0, problem.filed.size).sum(piece => supply_from(problem, group, piece))
 }
 
 pub spec fn is_set_of_skills(problem: Problem, group: [Size]) -> Bool {
@@ -114,6 +138,7 @@ pub spec fn is_real(problem: Problem, served: [List<Size>], rivalry: Rivalry) ->
     and filed.has(rivalry.taker)
     and not holders.has(rivalry.taker)
     and holders.has(rivalry.holder)
+    and not signed(problem, rivalry.piece).has(rivalry.holder)
 }
 
 // One of these skills could use a piece that serves a skill that isn't one of them.

@@ -1,8 +1,10 @@
 // Gives pieces to skills one skill at a time, by augmenting paths. A skill may have a piece swapped
 // for another to make room, but it never ends up with fewer. So the order in which skills are
 // filled is their priority, and any order fills the same, greatest, number of places.
+//
+// It deals only in the places and uses that the sign-offs leave, so no swap can undo one.
 import graph
-import ./problem { MaxUses, Problem, Rivalry }
+import ./problem { Problem, Rivalry }
 
 // `taker` would like `piece`, which another skill would have to give up.
 data Request { taker: Size, piece: Size }
@@ -11,12 +13,12 @@ data Request { taker: Size, piece: Size }
 pub data Competition { groups: List<List<Size>>, rivalries: List<Rivalry> }
 
 pub type Matching {
-  pub readonly needs: List<Size>,
+  pub readonly needs: List<Size>,  // for each skill, how many pieces it needs besides signed ones
   pub readonly served: List<List<Size>>,  // for each piece, the skills that it serves
-  pub readonly given: List<Size>,         // for each skill, how many pieces it has
-  pub readonly steps: Int = 0,            // how many times a piece has been looked at
-  candidates: List<List<Size>>,           // for each skill, the pieces that were filed under it
-  max_uses: MaxUses,
+  pub readonly given: List<Size>,  // for each skill, how many pieces it has
+  pub readonly steps: Int = 0,  // how many times a piece has been looked at
+  candidates: List<List<Size>>,  // for each skill, the pieces that it may compete for
+  max_uses: List<Int>,  // for each piece, how many skills it may be given to
   // A search marks what it reaches with its own number, so that nothing has to be cleared.
   search: Int = 0,
   skill_marks: List<Int>,
@@ -28,20 +30,26 @@ pub type Matching {
 pub fn Matching.new(problem: Problem) -> Matching {
   skill_count = problem.needs.size
   piece_count = problem.filed.size
+  var needs = problem.needs
+  for _, skills in problem.signed {
+    for skill in skills { needs[skill] -= 1 }
+  }
+
+  contenders = List.filled_by(piece_count, piece => problem.contenders(piece))
   var candidates = List.filled(skill_count, List<Size>())
-  for piece, skills in problem.filed {
+  for piece, skills in contenders {
     for skill in skills { candidates[skill].push(piece) }
   }
 
   // Trying the least shared pieces first avoids most swaps, and most reuse.
-  for edit pieces in candidates { pieces.sort_by(piece => problem.filed[piece].size) }
+  for edit pieces in candidates { pieces.sort_by(piece => contenders[piece].size) }
 
   Matching {
-    needs: problem.needs,
+    needs,
     served: List.filled(piece_count, List<Size>()),
     given: List.filled(skill_count, 0),
     candidates,
-    max_uses: problem.max_uses,
+    max_uses: List.filled_by(piece_count, piece => problem.uses_left(piece)),
     skill_marks: List.filled(skill_count, 0),
     piece_marks: List.filled(piece_count, 0),
     requests: List.filled(skill_count, Request { taker: 0, piece: 0 }),
@@ -56,7 +64,7 @@ pub fn Matching.fill(edit self, skill: Size) {
   for piece in @candidates[skill] {
     if @given[skill] == @needs[skill] { return }
     @steps += 1
-    if @served[piece].size < @max_uses and not @served[piece].has(skill) {
+    if @served[piece].size < @max_uses[piece] and not @served[piece].has(skill) {
       @served[piece].push(skill)
       @given[skill] += 1
     }
@@ -87,7 +95,7 @@ fn Matching.find_room(edit self, start: Size) -> Request? {
     for piece in @candidates[taker] {
       @steps += 1
       if @piece_marks[piece] == @search or @served[piece].has(taker) { continue }
-      if @served[piece].size < @max_uses { return Request { taker, piece } }
+      if @served[piece].size < @max_uses[piece] { return Request { taker, piece } }
 
       @piece_marks[piece] = @search
       for holder in @served[piece] {

@@ -28,7 +28,8 @@ pub fn most_skills(problem: Problem, max_steps: Int?) -> Choice {
 
   var search = Search { matching: Matching(problem), max_steps }
   skills: List<Size> = List.filled_by(problem.needs.size, skill => skill)
-  division = search.divide(skills.sorted_by(skill => problem.needs[skill]))
+  by_need = skills.sorted_by(skill => search.matching.needs[skill])
+  division = search.divide(by_need)
 
   var chosen = division.safe
   for contest in division.contests {
