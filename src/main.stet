@@ -8,6 +8,7 @@ import ./pieces { Digest }
 import ./problem { MaxUses }
 import ./report
 import ./requirements { Invalid }
+import ./rulings { InvalidRuling, Rulings }
 import ./survey
 import ./walk
 
@@ -18,7 +19,9 @@ data Options {
   max_uses: MaxUses,       // how many skills one piece may serve, so 1 means no reuse
   blank: List<cli.File>,   // a blank form, or a folder of them
   linked: List<cli.File>,  // a folder outside the portfolio that its links may lead into
-  exhaustive: Bool,        // search for the most skills to complete, however long that takes
+  // what's rejected or signed, with a line such as "reject FINGERPRINT" for each
+  rulings: cli.File?,
+  exhaustive: Bool,  // search for the most skills to complete, however long that takes
 }
 
 Options is cli.Cli {
@@ -26,7 +29,8 @@ Options is cli.Cli {
   needs as "--needs FILE",
   max_uses as "--max-uses N",
   blank as "--blank PATH",
-  linked as "--linked FOLDER"
+  linked as "--linked FOLDER",
+  rulings as "--rulings FILE"
 }
 
 table Outcome | exit_code: u8 {
@@ -44,7 +48,7 @@ claim never uses files except [files.read]
 
 fn run(options: Options) -> Outcome {
   // The survey gets the coordinator's portfolio, list and limit, and just the blanks supplied.
-  claim before survey.survey(portfolio, listed, _, max_uses) {
+  claim before survey.survey(portfolio, listed, _, max_uses, _) {
     portfolio == options.portfolio.path()
       and max_uses == options.max_uses
       and last requirements.parse returned parsed
@@ -52,7 +56,7 @@ fn run(options: Options) -> Outcome {
   }
 
   // Every --blank supplies at least one form, or there is no survey.
-  claim before survey.survey(_, _, blanks, _) {
+  claim before survey.survey(_, _, blanks, _, _) {
     every form in options.blank {
       any contents.blank_forms(path) returned digests {
         path == form.path()
@@ -62,7 +66,7 @@ fn run(options: Options) -> Outcome {
     }
   }
 
-  claim before survey.survey(_, _, blanks, _) {
+  claim before survey.survey(_, _, blanks, _, _) {
     every digest in blanks {
       any contents.blank_forms(_) returned digests { digests.has(digest) }
     }
@@ -101,13 +105,19 @@ fn run(options: Options) -> Outcome {
   }
 
   required = requirements.parse(io.read_text(options.needs.path()))
+  ruled: Rulings? = if options.rulings is some(file) {
+    rulings.parse(io.read_text(file.path()), required, options.max_uses)
+  } else {
+    none
+  }
+
   var blanks = Set<Digest>()
   for form in options.blank { blanks.extend(contents.blank_forms(form.path())) }
 
   // The runtime is what lets links into these. A mistyped one would only show up as a shortfall.
   for folder in options.linked { _ = walk.Tree.open(folder.path()) }
 
-  found = survey.survey(options.portfolio.path(), required, blanks, options.max_uses)
+  found = survey.survey(options.portfolio.path(), required, blanks, options.max_uses, ruled)
   allocated =
     allocation.allocate(found.problem, if options.exhaustive { none } else { search_steps })
   io.write_stdout(report.report(found, allocated)) catch e {
@@ -129,6 +139,10 @@ fn main() -> u8 {
       io.Error(failure) => failure.unquoted()
       Invalid(:line(number, mistake)) => "{options.needs.text()}:{number}: {mistake.message}"
       Invalid(:no_skills) => "{options.needs.text()}: no skills are listed"
+      InvalidRuling(invalid) => {
+        file = options.rulings else panic("rulings only come from --rulings")
+        "{file.text()}:{invalid.line_number}: {invalid.mistake.message}"
+      }
       UnreadableBlank(blank) =>
         "can't read the blank form {blank.path} ({report.describe(blank.why, "--blank")})"
       NoBlankForms(empty) => "{empty.folder}: there are no blank forms in this folder"

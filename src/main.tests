@@ -540,3 +540,153 @@ test "whichever disk call fails, no blank counts and no shortfall goes unexplain
     }
   })
 }
+
+const with_rulings = "p --needs needs --rulings rulings --max-uses"
+
+test "rejected contents count nowhere, under any name" with scenarios {
+  files = [
+    ("needs", "Brazing: 1\nWelding: 2\n"),
+    ("p/Brazing/boiler.txt", "Job: boiler\n"),
+    ("p/Welding/boiler.txt", "Job: boiler\n"),
+    ("p/Welding/boiler2.txt", "Job: boiler, witnessed\n"),
+    ("p/Welding/copy.txt", "Job: boiler\n"),
+    ("p/Welding/gate.txt", "Job: gate\n"),
+    ("rulings", "# Nobody witnessed it.\nreject 679fab4fba0898be\n"),
+  ]
+
+  expected = """
+    Skills with enough evidence: 1 of 2
+    Required places filled: 2 of 3
+    Separate pieces: 2, each usable for 2 skills
+    Blank forms supplied: 0
+
+    Shortfall of 1: Brazing
+      It needs 1, and its evidence can supply 0.
+
+    Brazing: 0 of 1, short by 1
+      rejected         Brazing/boiler.txt [679fab4fba0898be]
+
+    Welding: 2 of 2, enough
+      rejected         Welding/boiler.txt [679fab4fba0898be]
+      counted      #1  Welding/boiler2.txt [f9181d7e10d2e28f]
+      rejected         Welding/copy.txt [679fab4fba0898be]
+      counted      #2  Welding/gate.txt [5f3999c5601d4d87]
+    """
+
+  with_files(files, () => {
+    expect run_command("{with_rulings} 2") == CommandResult { exit_code: 1, stdout: "{expected}\n" }
+  })
+}
+
+test "contents can be rejected for one skill and signed for another" with scenarios {
+  files = [
+    ("needs", "Pipe bending: 1\nWelding: 1\n"),
+    ("p/Pipe bending/boiler.txt", "Job: boiler\n"),
+    ("p/Pipe bending/rail.txt", "Job: rail\n"),
+    ("p/Welding/boiler.txt", "Job: boiler\n"),
+    ("rulings", "\r\n  reject 679FAB4FBA0898BE Pipe bending \r\nsign 679fab4fba0898be Welding\r\n"),
+  ]
+
+  expected = """
+    Skills with enough evidence: 2 of 2
+    Required places filled: 2 of 2
+    Separate pieces: 2, each usable for 1 skill
+    Blank forms supplied: 0
+
+    Pipe bending: 1 of 1, enough
+      rejected         Pipe bending/boiler.txt [679fab4fba0898be]
+      counted      #1  Pipe bending/rail.txt [04c4ad7223bee4b7]
+
+    Welding: 1 of 1, enough
+      signed       #2  Welding/boiler.txt [679fab4fba0898be]
+    """
+
+  with_files(files, () => {
+    expect run_command("{with_rulings} 1") == CommandResult { exit_code: 0, stdout: "{expected}\n" }
+  })
+}
+
+test "skills compete only for the uses that aren't signed" with scenarios {
+  files = [
+    ("needs", "Brazing: 1\nCutting: 1\nWelding: 3\n"),
+    ("p/Brazing/boiler.txt", "Job: boiler\n"),
+    ("p/Cutting/boiler.txt", "Job: boiler\n"),
+    ("p/Welding/boiler.txt", "Job: boiler\n"),
+    ("p/Welding/gate.txt", "Job: gate\n"),
+    ("p/Welding/same gate.txt", "Job: gate\n"),
+    (
+      "rulings",
+      "sign 679fab4fba0898be Brazing\nsign 5f3999c5601d4d87 Welding\nsign 679FAB4FBA0898BE Brazing\n",
+    ),
+  ]
+
+  expected = """
+    Skills with enough evidence: 2 of 3
+    Required places filled: 3 of 5
+    Separate pieces: 2, each usable for 2 skills
+    Blank forms supplied: 0
+
+    Shortfall of 2, in competing skills: Cutting, Welding
+      Together they need 4, and their evidence can supply 2.
+      contested    #1  Cutting/boiler.txt (filed under Cutting, Welding)
+
+    Brazing: 1 of 1, enough
+      signed       #1  Brazing/boiler.txt [679fab4fba0898be]
+
+    Cutting: 1 of 1, enough
+      counted      #1  Cutting/boiler.txt [679fab4fba0898be]
+
+    Welding: 1 of 3, short by 2
+      elsewhere    #1  Welding/boiler.txt (serves Brazing, Cutting) [679fab4fba0898be]
+      signed       #2  Welding/gate.txt [5f3999c5601d4d87]
+      duplicate    #2  Welding/same gate.txt [5f3999c5601d4d87]
+    """
+
+  with_files(files, () => {
+    expect run_command("{with_rulings} 2") == CommandResult { exit_code: 1, stdout: "{expected}\n" }
+  })
+}
+
+const boiler = "679fab4fba0898be"
+const gate = "5f3999c5601d4d87"
+
+fn with_boiler_and_gate(scene: fn()) {
+  files = [
+    ("needs", "Brazing: 1\nWelding: 1\n"),
+    ("p/Brazing/boiler.txt", "Job: boiler\n"),
+    ("p/Welding/gate.txt", "Job: gate\n"),
+  ]
+
+  with_files(files, scene)
+}
+
+test "an empty file of rulings only adds the fingerprints" with scenarios {
+  with_boiler_and_gate(() => {
+    write_file("rulings", "")
+    plain = run_command("p --needs needs --max-uses 1").stdout
+    expected =
+      plain.replace("boiler.txt", "boiler.txt [{boiler}]").replace("gate.txt", "gate.txt [{gate}]")
+    expect run_command("{with_rulings} 1") == CommandResult { exit_code: 0, stdout: expected }
+  })
+}
+
+test "rulings that can't be read or kept give no verdict" with scenarios {
+  with_boiler_and_gate(() => {
+    command = "{with_rulings} 1"
+    expect run_command(command) == refusal("rulings: no such file or folder")
+
+    write_file("rulings", "sign {boiler} Brazing\nsign {boiler} Brazing\nsign {boiler} Welding\n")
+    expect run_command(command)
+      == refusal("rulings:3: this fingerprint would be signed for more skills than the reuse limit")
+
+    write_file("rulings", "sign {gate} Welding\nreject {gate}\nsign {gate}\n")
+    expect run_command(command)
+      == refusal("rulings:2: this fingerprint would be both signed and rejected for one skill")
+
+    expect run_command("{command} --rulings needs")
+      == refusal("--rulings was given twice (see --help)")
+
+    main_host().edit_disk(disk => { disk.denied = ["rulings"] })
+    expect run_command(command) == refusal("rulings: access is denied")
+  })
+}

@@ -2,6 +2,7 @@
 import printf
 import ./allocation { Allocation }
 import ./check
+import ./rulings { Fingerprint }
 import ./survey { Item, Survey }
 import ./walk { Omission }
 
@@ -81,18 +82,18 @@ fn shortfall(survey: Survey, allocation: Allocation, group: [Size]) -> List<Text
   lines + contested_pieces(survey, group) + unseen_evidence(survey, group)
 }
 
-// Lists the pieces that more of the group want than the reuse limit allows.
+// Lists the pieces that more of the group want than they have uses left for.
 fn contested_pieces(survey: Survey, group: [Size]) -> List<Text> {
   members = Set.of(group)
   var lines = List<Text>(), seen = Set<Size>()
   for skill in group {
     for item in survey.skills[skill].items {
       :piece(piece) = item.status else continue
-      if seen.has(piece) { continue }
+      if seen.has(piece) or survey.problem.is_signed(piece, skill) { continue }
       seen.add(piece)
 
-      rivals = survey.problem.filed[piece].filter(rival => members.has(rival))
-      if rivals.size > survey.problem.max_uses {
+      rivals = survey.problem.contenders(piece).filter(rival => members.has(rival))
+      if 0 < survey.problem.uses_left(piece) < rivals.size {
         lines.push(
           row("contested", piece, "{item.name} (filed under {skill_names(survey, rivals)})")
         )
@@ -140,10 +141,20 @@ fn skill_details(survey: Survey, allocation: Allocation, skill: Size) -> List<Te
     lines.push(match item.status {
       :blank_form => row("blank form", none, item.name)
       :omitted(why) => omission_row(item.name, why)
-      :piece(piece) if seen.has(piece) => row("duplicate", piece, item.name)
+      :rejected(fingerprint) => with_fingerprint(row("rejected", none, item.name), fingerprint)
       :piece(piece) => {
+        text = if seen.has(piece) {
+          row("duplicate", piece, item.name)
+        } else {
+          piece_row(survey, allocation, skill, piece, item.name)
+        }
+
         seen.add(piece)
-        piece_row(survey, allocation, skill, piece, item.name)
+        if survey.fingerprints is some(of_pieces) {
+          with_fingerprint(text, of_pieces[piece])
+        } else {
+          text
+        }
       }
     })
   }
@@ -152,10 +163,15 @@ fn skill_details(survey: Survey, allocation: Allocation, skill: Size) -> List<Te
 }
 
 fn piece_row(survey: Survey, allocation: Allocation, skill: Size, piece: Size, name: Str) -> Text {
+  if survey.problem.is_signed(piece, skill) { return row("signed", piece, name) }
   served = allocation.served[piece].sorted()
   if served.has(skill) { return row("counted", piece, name) }
   if served.is_empty() { return row("spare", piece, name) }
   row("elsewhere", piece, "{name} (serves {skill_names(survey, served)})")
+}
+
+fn with_fingerprint(text: Str, fingerprint: Fingerprint) -> Text {
+  "{text} [{fingerprint.hex(16)}]"
 }
 
 fn omission_row(name: Str, why: Omission) -> Text {

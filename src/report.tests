@@ -118,3 +118,14 @@ test "each omission is explained, and is beside the shortfall if it may hide evi
     expect labels.join(", ") == if may_hide_evidence { "not read, not read" } else { "ignored" }
   }
 }
+
+test "a contested piece's row leaves out a member that it's signed for" {
+  // Piece #1 has one use left, for b or c. Piece #2 is what puts a in the group.
+  signed = Map.of_pairs<Size, Set<Size>>([(0, Set.of([0]))])
+  problem = Problem { needs: [2, 2, 2], filed: [[0, 1, 2], [0, 1, 2]], max_uses: 2, signed }
+  expect report_on_problem(problem).contains("""
+      Together they need 6, and their evidence can supply 4.
+      contested    #2  a/2 (filed under a, b, c)
+      contested    #1  b/1 (filed under b, c)
+    """)
+}

@@ -1,10 +1,13 @@
 // Reads the coordinator's rulings, which are lines such as `sign 679fab4fba0898be Welding`.
 import ./list_file { Line }
+import ./pieces { Digest }
 import ./problem { MaxUses }
 import ./requirements { Requirement }
 
 // The first 16 hex digits of a SHA-256. Unlike the whole of one, different contents can share it.
 pub type Fingerprint = u64
+
+pub fn fingerprint_of(digest: Digest) -> Fingerprint { digest.load_be64(0) }
 
 pub type Ruling =
   | reject_everywhere(Fingerprint)
@@ -12,7 +15,9 @@ pub type Ruling =
   | sign(Fingerprint, skill: Size)
 
 // Each ruling has all of the lines that give it, so one that's repeated counts once.
-pub type Rulings { lines: Map<Ruling, List<Line>> = Map() }
+pub type Rulings { lines: Map<Ruling, List<Line>> }
+
+pub fn Rulings.new() -> Rulings { Rulings { lines: Map() } }
 
 pub table Mistake | message: LogLine {
   malformed       | "expected `reject FINGERPRINT`, `reject FINGERPRINT SKILL` or `sign FINGERPRINT SKILL`"
@@ -35,7 +40,7 @@ pub fn parse(text: Str, requirements: [Requirement], max_uses: MaxUses) -> Rulin
   var skills = Map<Text, Size>()
   for skill, requirement in requirements { skills[requirement.skill] = skill }
 
-  var rulings = Rulings {}
+  var rulings = Rulings()
   var sign_offs = SignOffs { of_fingerprint: Map(), of_skill: List.filled(requirements.size, 0) }
   for line in list_file.lines(text) {
     {

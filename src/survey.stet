@@ -1,12 +1,14 @@
-// Works out what each name in each skill's folder is: a piece, a blank form, or neither.
+// Works out what each name in each skill's folder is: a piece, a blank form, rejected, or none of
+// those.
 import io
 import ./contents { Contents }
 import ./pieces { Digest, Filing }
 import ./problem { MaxUses, Problem }
 import ./requirements { Requirement }
+import ./rulings { Fingerprint, Rulings, fingerprint_of }
 import ./walk { Entry, Found, Omission, Tree }
 
-pub type Status = piece(Size) | blank_form | omitted(Omission)
+pub type Status = piece(Size) | blank_form | rejected(Fingerprint) | omitted(Omission)
 pub data Item { name: Text, status: Status }
 pub data Skill { name: Text, items: List<Item> }
 
@@ -14,7 +16,8 @@ pub data Survey {
   skills: List<Skill>,
   problem: Problem,
   blank_count: Size,
-  other_folders: List<Text>,  // those that aren't named for any listed skill
+  other_folders: List<Text>,                // those that aren't named for any listed skill
+  fingerprints: List<Fingerprint>? = none,  // for each piece, if there's a file of rulings
 }
 
 // What's on the disk: the entries in each skill's folder, and the contents of those that are files.
@@ -25,6 +28,7 @@ pub fn survey(
   requirements: [Requirement],
   blanks: Set<Digest>,
   max_uses: MaxUses,
+  given_rulings: Rulings? = none,
 ) -> Survey {
   // The allocation and the report get the coordinator's skills, needs and limit.
   claim if succeeds {
@@ -42,9 +46,10 @@ pub fn survey(
       and opened == scanned
   }
 
-  // Rules 1 and 2, for what the scan found.
+  // Rules 1, 2 and 10, for what the scan found.
   claim if succeeds {
-    last scan_folders returned scan and accounts_for_each_entry(result, scan, blanks)
+    last scan_folders returned scan
+      and accounts_for_each_entry(result, scan, blanks, given_rulings else Rulings())
   }
 
   claim if succeeds {
@@ -59,18 +64,34 @@ pub fn survey(
   other_folders = tree.names().filter(name => not listed.has(name) and tree.is_folder(name))
 
   scan = scan_folders(tree, requirements)
-  merged = pieces.merge(scan.filings(), blanks)
+  ruled = given_rulings else Rulings()
+  var filings = scan.filings()
+  filings.retain(filing => not ruled.rejects(fingerprint_of(filing.digest), filing.skill))
+  merged = pieces.merge(filings, blanks)
   skills = List.filled_by(requirements.size, skill => Skill {
     name: requirements[skill].skill,
     items: scan.folders[skill].map(entry => Item {
       name: entry.name,
-      status: scan.status_of(entry.found, merged),
+      status: scan.status_of(entry.found, skill, blanks, ruled, merged),
     }),
   })
 
   needs = requirements.map(requirement => requirement.need)
-  problem = Problem { needs, filed: merged.values(), max_uses }
-  Survey { skills, problem, blank_count: blanks.size, other_folders }
+  problem = Problem { needs, filed: merged.values(), max_uses, signed: sign_offs(merged, ruled) }
+  fingerprints = given_rulings.map(_ => merged.keys().map(digest => fingerprint_of(digest)))
+  Survey { skills, problem, blank_count: blanks.size, other_folders, fingerprints }
+}
+
+// A sign-off only takes effect where its contents are a piece.
+fn sign_offs(merged: Map<Digest, List<Size>>, ruled: Rulings) -> Map<Size, Set<Size>> {
+  var signed = Map<Size, Set<Size>>()
+  for piece in 0..merged.size {
+    fingerprint = fingerprint_of(merged.key_at(piece))
+    skills = merged.value_at(piece).filter(skill => ruled.signs(fingerprint, skill))
+    if not skills.is_empty() { signed[piece] = Set.of(skills) }
+  }
+
+  signed
 }
 
 fn scan_folders(tree: Tree, requirements: [Requirement]) -> Scan {
@@ -113,17 +134,22 @@ fn Scan.filings(self) -> List<Filing> {
   filings
 }
 
-// The merge has already decided what's a piece. The only files that it leaves out are blank forms.
-fn Scan.status_of(self, found: Found, merged: Map<Digest, List<Size>>) -> Status {
+fn Scan.status_of(
+  self,
+  found: Found,
+  skill: Size,
+  blanks: Set<Digest>,
+  ruled: Rulings,
+  merged: Map<Digest, List<Size>>,
+) -> Status {
   match found {
     :omitted(why) => :omitted(why)
     :file(stat) => match @contents[stat] {
       :unreadable(reason) => :omitted(:unreadable(reason))
-      :read(digest) => if merged.position(digest) is some(piece) {
-        :piece(piece)
-      } else {
-        :blank_form
-      }
+      :read(digest) if blanks.has(digest) => :blank_form
+      :read(digest) if ruled.rejects(fingerprint_of(digest), skill) =>
+        :rejected(fingerprint_of(digest))
+      :read(digest) => :piece(merged.position(digest) else panic("every other file was merged"))
     }
   }
 }
@@ -139,11 +165,25 @@ spec fn digest_of(scan: Scan, entry: Entry) -> Digest? {
   }
 }
 
-// A file that was read is a blank form if it has a blank's contents, and otherwise a piece.
-// Anything else keeps the reason that it wasn't read.
-spec fn is_true_of(status: Status, scan: Scan, entry: Entry, blanks: Set<Digest>) -> Bool {
+// A file that was read is a blank form if it has a blank's contents. If not, it's rejected if a
+// ruling says so for this skill, and otherwise a piece. Anything else keeps the reason that it
+// wasn't read.
+spec fn is_true_of(
+  status: Status,
+  scan: Scan,
+  entry: Entry,
+  skill: Size,
+  blanks: Set<Digest>,
+  ruled: Rulings,
+) -> Bool {
   match status {
-    :piece(_) => digest_of(scan, entry) is some(digest) and not blanks.has(digest)
+    :piece(_) => digest_of(scan, entry) is some(digest)
+      and not blanks.has(digest)
+      and not ruled.rejects(fingerprint_of(digest), skill)
+    :rejected(fingerprint) => digest_of(scan, entry) is some(digest)
+      and not blanks.has(digest)
+      and fingerprint == fingerprint_of(digest)
+      and ruled.rejects(fingerprint, skill)
     :blank_form => digest_of(scan, entry) is some(digest) and blanks.has(digest)
     :omitted(why) => match entry.found {
       :omitted(found_why) => why == found_why
@@ -154,11 +194,17 @@ spec fn is_true_of(status: Status, scan: Scan, entry: Entry, blanks: Set<Digest>
 }
 
 // Each skill has one item for each of its folder's entries, with its name and its true status.
-spec fn accounts_for_each_entry(survey: Survey, scan: Scan, blanks: Set<Digest>) -> Bool {
+spec fn accounts_for_each_entry(
+  survey: Survey,
+  scan: Scan,
+  blanks: Set<Digest>,
+  ruled: Rulings,
+) -> Bool {
   survey.skills.size == scan.folders.size and every skill, entries in scan.folders {
     survey.skills[skill].items.size == entries.size
       and every at, item in survey.skills[skill].items {
-        item.name == entries[at].name and is_true_of(item.status, scan, entries[at], blanks)
+        item.name == entries[at].name
+          and is_true_of(item.status, scan, entries[at], skill, blanks, ruled)
       }
   }
 }
