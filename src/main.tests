@@ -690,3 +690,111 @@ test "rulings that can't be read or kept give no verdict" with scenarios {
     expect run_command(command) == refusal("rulings: access is denied")
   })
 }
+
+test "a ruling on clutter, a reworked file, a blank form or another folder matches nothing"
+    with scenarios {
+  files = [
+    ("needs", "Brazing: 1\nWelding: 3\n"),
+    ("p/Brazing/boiler.txt", "Job: boiler\n"),
+    ("p/Welding/boiler.txt~", "Job: boiler\n"),
+    ("p/Welding/gate.txt", "Job: gate, redone\n"),
+    ("p/Welding/next.txt", "Job:\n"),
+    ("p/misc/tank.txt", "Job: tank\n"),
+    ("forms/2026/job.txt~", "Job:\n"),
+    ("forms/desktop.ini", "[.ShellClassInfo]\n"),
+    (
+      "rulings",
+      "# March\nsign 679fab4fba0898be Welding\nsign 5f3999c5601d4d87 Welding\n\nsign ee59ef02558cde70 Welding\nreject 9c93c546c3bad4b2\n",
+    ),
+  ]
+
+  expected = """
+    Skills with enough evidence: 1 of 2
+    Required places filled: 2 of 4
+    Separate pieces: 2, each usable for 1 skill
+    Blank forms supplied: 2
+    Folders that match no skill: misc
+    Line 2 of the rulings matches nothing: sign 679fab4fba0898be Welding
+    Line 3 of the rulings matches nothing: sign 5f3999c5601d4d87 Welding
+    Line 5 of the rulings matches nothing: sign ee59ef02558cde70 Welding
+    Line 6 of the rulings matches nothing: reject 9c93c546c3bad4b2
+
+    Shortfall of 2: Welding
+      It needs 3, and its evidence can supply 1.
+
+    Brazing: 1 of 1, enough
+      counted      #1  Brazing/boiler.txt [679fab4fba0898be]
+
+    Welding: 1 of 3, short by 2
+      ignored          Welding/boiler.txt~ (clutter)
+      counted      #2  Welding/gate.txt [68ce3e302f47c598]
+      blank form       Welding/next.txt
+    """
+
+  with_files(files, () => {
+    expect run_command("{with_rulings} 1 --blank forms")
+      == CommandResult { exit_code: 1, stdout: "{expected}\n" }
+  })
+}
+
+test "each line that matches nothing is given as written, and in order" with scenarios {
+  with_boiler_and_gate(() => {
+    lines = [
+      " sign\t{boiler.upper_ascii()}  Welding\t",
+      "reject {gate} Brazing",
+      "sign {boiler} Welding",
+    ]
+    write_file("rulings", lines.join("\r\n"))
+    result = run_command("{with_rulings} 1")
+    expect result.exit_code == 0 and result.stdout.contains("""
+      Blank forms supplied: 0
+      Line 1 of the rulings matches nothing: sign\t679FAB4FBA0898BE  Welding
+      Line 2 of the rulings matches nothing: reject {gate} Brazing
+      Line 3 of the rulings matches nothing: sign {boiler} Welding
+
+      Brazing: 1 of 1, enough
+        counted      #1  Brazing/boiler.txt [{boiler}]
+      """)
+  })
+}
+
+// A few minutes' search found these two, so an apprentice could find such a pair too.
+const twins = ["Job: a4accabac03cfe5e\n", "Job: 649bcd2ab38de085\n"]
+const twins_fingerprint = "cf08d0597a74a1e6"
+
+fn fits_two_pieces(line_number: Int) -> CommandResult {
+  refusal(
+    "rulings:{line_number}: this ruling fits two different pieces, which have the same fingerprint"
+  )
+}
+
+test "a ruling that fits two different pieces is refused" with scenarios {
+  with_boiler_and_gate(() => {
+    for at, twin in twins { write_file("p/Welding/{at}", twin) }
+    write_file("rulings", "reject {gate}\n")
+    expect run_command("{with_rulings} 1").stdout.contains("Separate pieces: 3,")
+
+    (verb, skill) = each(("reject", ""), ("reject", "Welding"), ("sign", "Welding"))
+    write_file("rulings", "reject {gate}\n{verb} {twins_fingerprint} {skill}\n")
+    expect run_command("{with_rulings} 1") == fits_two_pieces(2)
+  })
+}
+
+test "a ruling doesn't fit a blank form or another skill's piece that has its fingerprint"
+    with scenarios {
+  with_boiler_and_gate(() => {
+    write_file("p/Brazing/twin", twins[0])
+    write_file("p/Welding/twin", twins[1])
+    write_file("rulings", "reject {twins_fingerprint} Brazing\nsign {twins_fingerprint} Welding\n")
+    apart = run_command("{with_rulings} 1").stdout
+    expect apart.contains("rejected         Brazing/twin")
+      and apart.contains("signed       #3  Welding/twin")
+
+    write_file("rulings", "reject {twins_fingerprint}\n")
+    expect run_command("{with_rulings} 1") == fits_two_pieces(1)
+
+    blank = run_command("{with_rulings} 1 --blank p/Brazing/twin").stdout
+    expect blank.contains("blank form       Brazing/twin\n")
+      and blank.contains("rejected         Welding/twin")
+  })
+}

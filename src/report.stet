@@ -8,9 +8,22 @@ import ./walk { Omission }
 
 pub fn report(survey: Survey, allocation: Allocation) -> Text {
   // The apprentice chose the names, and mustn't be able to forge a line with one.
-  sections(survey, allocation)
+  var texts = sections(survey, allocation)
     .map(lines => lines.map(line => "{printf.replace_control_chars(line)}\n").join(""))
-    .join("\n")
+  texts[0].add(notes_on_rulings(survey))
+  texts.join("\n")
+}
+
+// These end the summary.
+fn notes_on_rulings(survey: Survey) -> Text {
+  var notes = ""
+  for line in survey.unmatched {
+    // The coordinator wrote this line, and may have put tabs between its words.
+    written = line.text.split('\t').map(part => printf.replace_control_chars(part)).join("\t")
+    notes.add("Line {line.number} of the rulings matches nothing: {written}\n")
+  }
+
+  notes
 }
 
 fn sections(survey: Survey, allocation: Allocation) -> List<List<Text>> {

@@ -1,6 +1,6 @@
 // Reads the coordinator's rulings, which are lines such as `sign 679fab4fba0898be Welding`.
 import ./list_file { Line }
-import ./pieces { Digest }
+import ./pieces { Digest, Filing }
 import ./problem { MaxUses }
 import ./requirements { Requirement }
 
@@ -26,6 +26,7 @@ pub table Mistake | message: LogLine {
   contradiction   | "this fingerprint would be both signed and rejected for one skill"
   over_limit      | "this fingerprint would be signed for more skills than the reuse limit"
   over_need       | "this skill would have more fingerprints signed than it needs"
+  ambiguous       | "this ruling fits two different pieces, which have the same fingerprint"
 }
 
 pub data InvalidRuling { line_number: Int, mistake: Mistake }
@@ -76,6 +77,35 @@ pub fn Rulings.rejects(self, fingerprint: Fingerprint, skill: Size) -> Bool {
 
 pub fn Rulings.signs(self, fingerprint: Fingerprint, skill: Size) -> Bool {
   @lines.has(:sign(fingerprint, skill))
+}
+
+// Returns the lines whose rulings fit no piece, in order, and fails at the first that fits two.
+// `filings` has to include those that are rejected.
+pub fn Rulings.unmatched_lines(self, filings: [Filing], blanks: Set<Digest>) -> List<Line> {
+  var fitted = Map<Ruling, List<Digest>>()
+  for filing in filings {
+    fingerprint = fingerprint_of(filing.digest)
+    for ruling in [
+      Ruling.reject_everywhere(fingerprint),
+      :reject(fingerprint, filing.skill),
+      :sign(fingerprint, filing.skill),
+    ] {
+      if @lines.has(ruling) and not blanks.has(filing.digest) {
+        fitted.get_or_insert(ruling, []).push_unique(filing.digest)
+      }
+    }
+  }
+
+  var unmatched = List<Line>()
+  for ruling, lines in @lines {
+    match fitted.get(ruling) {
+      none => unmatched.extend(lines)
+      some([_]) => {}
+      some(_) => fail InvalidRuling { line_number: lines[0].number, mistake: :ambiguous }
+    }
+  }
+
+  unmatched.sorted_by(line => line.number)
 }
 
 fn parse_line(line: Str, skills: Map<Text, Size>) -> Ruling {

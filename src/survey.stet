@@ -2,6 +2,7 @@
 // those.
 import io
 import ./contents { Contents }
+import ./list_file { Line }
 import ./pieces { Digest, Filing }
 import ./problem { MaxUses, Problem }
 import ./requirements { Requirement }
@@ -18,6 +19,7 @@ pub data Survey {
   blank_count: Size,
   other_folders: List<Text>,                // those that aren't named for any listed skill
   fingerprints: List<Fingerprint>? = none,  // for each piece, if there's a file of rulings
+  unmatched: List<Line> = [],               // the rulings that match nothing
 }
 
 // What's on the disk: the entries in each skill's folder, and the contents of those that are files.
@@ -66,6 +68,7 @@ pub fn survey(
   scan = scan_folders(tree, requirements)
   ruled = given_rulings else Rulings()
   var filings = scan.filings()
+  unmatched = ruled.unmatched_lines(filings, blanks)
   filings.retain(filing => not ruled.rejects(fingerprint_of(filing.digest), filing.skill))
   merged = pieces.merge(filings, blanks)
   skills = List.filled_by(requirements.size, skill => Skill {
@@ -79,7 +82,7 @@ pub fn survey(
   needs = requirements.map(requirement => requirement.need)
   problem = Problem { needs, filed: merged.values(), max_uses, signed: sign_offs(merged, ruled) }
   fingerprints = given_rulings.map(_ => merged.keys().map(digest => fingerprint_of(digest)))
-  Survey { skills, problem, blank_count: blanks.size, other_folders, fingerprints }
+  Survey { skills, problem, blank_count: blanks.size, other_folders, fingerprints, unmatched }
 }
 
 // A sign-off only takes effect where its contents are a piece.
