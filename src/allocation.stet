@@ -92,6 +92,12 @@ pub fn allocate(problem: Problem, max_steps: Int? = none) -> Allocation {
   allocation
 }
 
+// Returns the most places that could be filled if nothing were signed. That takes no search, since
+// any choice of skills to complete fills as many.
+pub fn places_without_sign_offs(problem: Problem) -> Int {
+  allocate(Problem { ..problem, signed: Map() }, max_steps: 0).given.sum()
+}
+
 fn propose(problem: Problem, max_steps: Int?) -> Allocation {
   skills: List<Size> = List.filled_by(problem.needs.size, skill => skill)
   choice = search.most_skills(problem, max_steps)

@@ -798,3 +798,36 @@ test "a ruling doesn't fit a blank form or another skill's piece that has its fi
       and blank.contains("rejected         Welding/twin")
   })
 }
+
+test "the summary says when the sign-offs cost a place" with scenarios {
+  files = [
+    ("needs", "Brazing: 1\nWelding: 1\n"),
+    ("p/Brazing/boiler.txt", "Job: boiler\n"),
+    ("p/Brazing/tank.txt", "Job: tank\n"),
+    ("p/Welding/boiler.txt", "Job: boiler\n"),
+    ("rulings", "sign 679fab4fba0898be Brazing\nreject 9c93c546c3bad4b2 Welding\n"),
+  ]
+
+  expected = """
+    Skills with enough evidence: 1 of 2
+    Required places filled: 1 of 2
+    Separate pieces: 2, each usable for 1 skill
+    Blank forms supplied: 0
+    Line 2 of the rulings matches nothing: reject 9c93c546c3bad4b2 Welding
+    Places that could be filled without the sign-offs: 2 of 2
+
+    Shortfall of 1: Welding
+      It needs 1, and its evidence can supply 0.
+
+    Brazing: 1 of 1, enough
+      signed       #1  Brazing/boiler.txt [679fab4fba0898be]
+      spare        #2  Brazing/tank.txt [9c93c546c3bad4b2]
+
+    Welding: 0 of 1, short by 1
+      elsewhere    #1  Welding/boiler.txt (serves Brazing) [679fab4fba0898be]
+    """
+
+  with_files(files, () => {
+    expect run_command("{with_rulings} 1") == CommandResult { exit_code: 1, stdout: "{expected}\n" }
+  })
+}

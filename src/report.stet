@@ -1,6 +1,6 @@
 // Words the result: a summary, then any shortfalls, and then what became of every file.
 import printf
-import ./allocation { Allocation }
+import ./allocation { Allocation, places_without_sign_offs }
 import ./check
 import ./rulings { Fingerprint }
 import ./survey { Item, Survey }
@@ -10,12 +10,12 @@ pub fn report(survey: Survey, allocation: Allocation) -> Text {
   // The apprentice chose the names, and mustn't be able to forge a line with one.
   var texts = sections(survey, allocation)
     .map(lines => lines.map(line => "{printf.replace_control_chars(line)}\n").join(""))
-  texts[0].add(notes_on_rulings(survey))
+  texts[0].add(notes_on_rulings(survey, allocation))
   texts.join("\n")
 }
 
 // These end the summary.
-fn notes_on_rulings(survey: Survey) -> Text {
+fn notes_on_rulings(survey: Survey, allocation: Allocation) -> Text {
   var notes = ""
   for line in survey.unmatched {
     // The coordinator wrote this line, and may have put tabs between its words.
@@ -23,7 +23,21 @@ fn notes_on_rulings(survey: Survey) -> Text {
     notes.add("Line {line.number} of the rulings matches nothing: {written}\n")
   }
 
+  // Sign-offs can only cost a place if there are some, and a place is empty.
+  if not survey.problem.signed.is_empty() and not allocation.groups.is_empty() {
+    places = places_without_sign_offs(survey.problem)
+    if places > allocation.given.sum() {
+      notes.add(
+        "Places that could be filled without the sign-offs: {places} of {required_places(survey)}\n"
+      )
+    }
+  }
+
   notes
+}
+
+fn required_places(survey: Survey) -> i128 {
+  check.total_need(survey.problem, List.filled_by(survey.problem.needs.size, skill => skill))
 }
 
 fn sections(survey: Survey, allocation: Allocation) -> List<List<Text>> {
@@ -50,7 +64,7 @@ fn summary(survey: Survey, allocation: Allocation) -> List<Text> {
   met_count = skills.count(skill => allocation.given[skill] == problem.needs[skill])
   var lines: List<Text> = [
     "Skills with enough evidence: {met_count} of {skills.size}",
-    "Required places filled: {allocation.given.sum()} of {check.total_need(problem, skills)}",
+    "Required places filled: {allocation.given.sum()} of {required_places(survey)}",
     "Separate pieces: {problem.filed.size}, each usable for {problem.max_uses.with_noun("skill", "skills")}",
     "Blank forms supplied: {survey.blank_count}",
   ]
