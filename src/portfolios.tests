@@ -1,5 +1,6 @@
 // Surveys generated portfolios on a fake disk, and compares each row of the report with a model.
 // The model is written from the spec, and uses none of the program's code.
+import codec
 import file_details
 import io
 import random
@@ -8,6 +9,7 @@ import system { FakeDisk }
 import ./allocation
 import ./report
 import ./requirements { Requirement }
+import ./rulings
 import ./survey
 
 with Fs, Disk, FileInfo, FileControl = FakeDisk.new()
@@ -18,10 +20,18 @@ type Content = blank | one | two | three | four | five | six
 type Way = plain | nested | hard_link | symbolic_link | linked_folder | hidden | private | broken
 
 data File { skill: Skill, content: Content, way: Way, name: Text }
-data Portfolio { files: List<File>, needs: List<Size>, max_uses: Int }
+data Ruling { is_sign: Bool, content: Content, skill: Skill? }
+
+data Portfolio {
+  files: List<File>,
+  needs: List<Size>,
+  max_uses: Int,
+  has_rulings: Bool = false,
+  rulings: List<Ruling> = [],
+}
 
 // A line about one file, such as `  elsewhere    #1  a/one-3 (serves b)`.
-data Row { label: Text, number: Text, name: Text, note: Text }
+data Row { label: Text, number: Text, name: Text, note: Text, fingerprint: Text? }
 
 fn generate(seed: u32) -> Portfolio {
   var rng = random.new(Int(seed)), files = List<File>()
@@ -42,6 +52,49 @@ fn generate(seed: u32) -> Portfolio {
   var needs = List<Size>()
   for _ in Skill.all { needs.push(rng.below(4)) }
   Portfolio { files, needs, max_uses: 1 + rng.below(2) }
+}
+
+// Adds rulings that can all be kept. Most are about a file, though not always one that's evidence.
+fn generate_with_rulings(seed: u32) -> Portfolio {
+  var rng = random.new(Int(seed) + 1), portfolio = Portfolio { ..generate(seed), has_rulings: true }
+  portfolio.max_uses = 1 + rng.below(3)
+  for _ in 0..rng.below(16) {
+    var content = pick(edit rng, Content.all), skill = pick(edit rng, Skill.all)
+    if portfolio.files.get(rng.below(portfolio.files.size + 2)) is some(file) {
+      (content, skill) = (file.content, file.skill)
+    }
+
+    kind = rng.below(10)
+    portfolio.rulings.push(Ruling {
+      is_sign: kind >= 3,
+      content,
+      skill: if kind == 0 { none } else { skill },
+    })
+
+    if not portfolio.can_keep_rulings() { _ = portfolio.rulings.pop() }
+  }
+
+  portfolio
+}
+
+fn Portfolio.can_keep_rulings(self) -> Bool {
+  signs = Set.of(@rulings.filter(ruling => ruling.is_sign)).keys()
+  signs.all(sign => {
+    skill = sign.skill else panic("a sign-off names its skill")
+    not @is_rejected(sign.content, skill)
+      and signs.count(other => other.content == sign.content) <= @max_uses
+      and signs.count(other => other.skill == skill) <= @need([skill])
+  })
+}
+
+fn Content.fingerprint(self) -> Text { codec.hex(sha256.sha256(@name)[..8]) }
+
+fn Ruling.line(self) -> Text {
+  "{if @is_sign { "sign" } else { "reject" }} {@content.fingerprint()} {@skill?.name else ""}".trim()
+}
+
+fn Ruling.is_about(self, content: Content, skill: Skill) -> Bool {
+  @content == content and (@skill is none or @skill == skill)
 }
 
 const top: Path = "top"
@@ -73,7 +126,15 @@ fn Portfolio.write(self) {
 }
 
 fn File.is_unread(self) -> Bool { @way is :private | :broken }
-fn File.is_evidence(self) -> Bool { @content != :blank and @way != :hidden and not @is_unread() }
+fn File.could_count(self) -> Bool { @content != :blank and @way != :hidden and not @is_unread() }
+
+fn Portfolio.is_rejected(self, content: Content, skill: Skill) -> Bool {
+  @rulings.any(ruling => not ruling.is_sign and ruling.is_about(content, skill))
+}
+
+fn Portfolio.is_evidence(self, file: File) -> Bool {
+  file.could_count() and not @is_rejected(file.content, file.skill)
+}
 
 fn Portfolio.file(self, name: Str) -> File {
   @files.first_where(file => file.name == name) else panic("the report made up {name}")
@@ -83,19 +144,38 @@ fn Portfolio.file(self, name: Str) -> File {
 fn Portfolio.filers(self, content: Content, skills: [Skill]) -> List<Skill> {
   skills.filter(
     skill => @files.any(
-      file => file.skill == skill and file.content == content and file.is_evidence()
+      file => file.skill == skill and file.content == content and @is_evidence(file)
     )
   )
+}
+
+// Those that it's signed for as well.
+fn Portfolio.signers(self, content: Content, skills: [Skill]) -> List<Skill> {
+  @filers(content, skills).filter(skill => @rulings.has(Ruling { is_sign: true, content, skill }))
+}
+
+// And those that it isn't.
+fn Portfolio.rivals(self, content: Content, skills: [Skill]) -> List<Skill> {
+  @filers(content, skills).filter(skill => @signers(content, [skill]).is_empty())
+}
+
+fn Portfolio.uses_left(self, content: Content) -> Int {
+  @max_uses - @signers(content, Skill.all).size
 }
 
 fn Portfolio.need(self, skills: [Skill]) -> Int { skills.sum(skill => @needs[Int(skill)]) }
 
 fn Portfolio.supply(self, skills: [Skill]) -> Int {
-  Content.all.sum(content => min(@max_uses, @filers(content, skills).size))
+  Content.all.sum(
+    content => @signers(content, skills).size
+      + min(@uses_left(content), @rivals(content, skills).size)
+  )
 }
 
 fn Portfolio.contested(self, skills: [Skill]) -> List<Content> {
-  Content.all.filter(content => @filers(content, skills).size > @max_uses)
+  Content.all.filter(
+    content => @uses_left(content) > 0 and @rivals(content, skills).size > @uses_left(content)
+  )
 }
 
 // Takes the smallest of the sets of skills that lack the most, and parts it where no piece is
@@ -109,19 +189,30 @@ fn Portfolio.groups(self) -> List<List<Skill>> {
 
   var numbers = List.filled_by(Skill.all.size, at => at)
   for content in @contested(shortest) {
-    joined = @filers(content, shortest).map(skill => numbers[Int(skill)])
+    joined = @rivals(content, shortest).map(skill => numbers[Int(skill)])
     numbers = numbers.map(number => if joined.has(number) { joined[0] } else { number })
   }
 
   shortest.group_by(skill => numbers[Int(skill)]).values()
 }
 
+fn Portfolio.most_places(self) -> Int {
+  @need(Skill.all) - @groups().sum(group => @need(group) - @supply(group))
+}
+
 fn names(skills: [Skill]) -> Text { skills.map(skill => skill.name).join(", ") }
 
 fn rows(section: Str) -> List<Row> {
   section.lines().filter(line => line.has('/')).map(line => {
-    (name, note) = line[19..].cut(' ')
-    Row { label: line[..12].trim(), number: line[12..19].trim(), name, note: note else "" }
+    (text, fingerprint) = line[19..].cut_text(" [")
+    (name, note) = text.cut(' ')
+    Row {
+      label: line[..12].trim(),
+      number: line[12..19].trim(),
+      name,
+      note: note else "",
+      fingerprint: fingerprint?.strip_suffix("]"),
+    }
   })
 }
 
@@ -139,7 +230,9 @@ fn Portfolio.check_shortfall(self, group: [Skill], section: Str) {
   expect contested.map(row => @file(row.name).content).sorted_by(content => Int(content))
     == @contested(group)
   for row in contested {
-    expect row.note == "(filed under {names(@filers(@file(row.name).content, group))})"
+    rivals = @rivals(@file(row.name).content, group)
+    expect row.note == "(filed under {names(rivals)})" and row.fingerprint is none
+    expect @file(row.name).skill == rivals[0]
   }
 
   unread = @files.filter(file => group.has(file.skill) and file.is_unread())
@@ -147,13 +240,13 @@ fn Portfolio.check_shortfall(self, group: [Skill], section: Str) {
     == unread.map(file => file.name).sorted()
 }
 
-// The allocation is a choice, so it's read from the rows that say `counted`, and then checked.
+// The allocation is a choice, so it's read from the rows that count, and then checked.
 fn Portfolio.check_skills(self, sections: [Str]) {
   all_rows = sections.flat_map(section => rows(section))
   expect all_rows.map(row => row.name) == @files.map(file => file.name).sorted()
-  counted = all_rows.filter(row => row.label == "counted").map(row => @file(row.name))
+  counted = all_rows.filter(row => row.label is "counted" | "signed").map(row => @file(row.name))
 
-  var seen = List<(Skill, Content)>()
+  var seen = List<(Skill, Content)>(), numbered = List<Content>()
   for row in all_rows {
     file = @file(row.name)
     served = counted.filter(other => other.content == file.content).map(other => other.skill)
@@ -165,8 +258,12 @@ fn Portfolio.check_skills(self, sections: [Str]) {
         "not read"
       } else if file.content == :blank {
         "blank form"
+      } else if @is_rejected(file.content, file.skill) {
+        "rejected"
       } else if seen.has((file.skill, file.content)) {
         "duplicate"
+      } else if not @signers(file.content, [file.skill]).is_empty() {
+        "signed"
       } else if served.has(file.skill) {
         "counted"
       } else if served.is_empty() {
@@ -176,9 +273,17 @@ fn Portfolio.check_skills(self, sections: [Str]) {
       }
 
     if row.label == "elsewhere" { expect row.note == "(serves {names(served)})" }
-    if not file.is_evidence() { continue }
+    expect row.fingerprint
+      == if @has_rulings and file.could_count() { some(file.content.fingerprint()) } else { none }
+    if not @is_evidence(file) {
+      expect row.number == ""
+      continue
+    }
+
     seen.push((file.skill, file.content))
-    for other in all_rows.filter(other => @file(other.name).is_evidence()) {
+    numbered.push_unique(file.content)
+    expect numbered.find(file.content).map(at => "#{at + 1}") == row.number
+    for other in all_rows.filter(other => @is_evidence(@file(other.name))) {
       expect (other.number == row.number) == (@file(other.name).content == file.content)
     }
   }
@@ -190,24 +295,57 @@ fn Portfolio.check_skills(self, sections: [Str]) {
     expect sections[Int(skill)].lines()[0] == "{skill.name}: {given} of {need}, {verdict}"
   }
 
-  expect counted.size == @need(Skill.all) - @groups().sum(group => @need(group) - @supply(group))
+  expect counted.size == @most_places()
+}
+
+fn Portfolio.check_summary(self, section: Str) {
+  piece_count = Content.all.count(content => not @filers(content, Skill.all).is_empty())
+  expect section.contains(
+    "Required places filled: {@most_places()} of {@need(Skill.all)}\nSeparate pieces: {piece_count},"
+  )
+
+  var ending: List<Text> = ["Folders that match no skill: store"]
+  for at, ruling in @rulings {
+    if not @files.any(file => file.could_count() and ruling.is_about(file.content, file.skill)) {
+      ending.push("Line {at + 1} of the rulings matches nothing: {ruling.line()}")
+    }
+  }
+
+  unsigned = Portfolio { ..self, rulings: @rulings.filter(ruling => not ruling.is_sign) }
+  if unsigned.most_places() > @most_places() {
+    ending.push(
+      "Places that could be filled without the sign-offs: {unsigned.most_places()} of {@need(Skill.all)}"
+    )
+  }
+
+  expect section.ends_with(ending.join("\n"))
 }
 
 // Runs the program's survey on what's on the disk now.
 fn Portfolio.surveyed(self) -> Text {
   required = Skill.all.map(skill => Requirement { skill: skill.name, need: @needs[Int(skill)] })
-  found = survey.survey(top, required, Set.of([sha256.sha256("blank")]), @max_uses)
+  ruled = rulings.parse(@rulings.map(ruling => ruling.line()).join("\n"), required, @max_uses)
+  blanks = Set.of([sha256.sha256("blank")])
+  found = survey.survey(top, required, blanks, @max_uses, if @has_rulings { ruled } else { none })
   report.report(found, allocation.allocate(found.problem))
 }
 
 test "every row of any portfolio's report agrees with the model" (seed: u32) {
-  portfolio = generate(seed)
+  check_report(generate(seed))
+}
+
+test "every row agrees with the model under any rulings" (seed: u32) {
+  check_report(generate_with_rulings(seed))
+}
+
+fn check_report(portfolio: Portfolio) {
   portfolio.write()
   text = portfolio.surveyed()
 
   groups = portfolio.groups()
   sections = text.split_text("\n\n").list()
   expect sections.size == 1 + groups.size + Skill.all.size
+  portfolio.check_summary(sections[0])
   for at, group in groups { portfolio.check_shortfall(group, sections[1 + at]) }
   portfolio.check_skills(sections[1 + groups.size..])
 }
@@ -261,7 +399,7 @@ test "adding clutter to any portfolio changes nothing in its report but its own 
   seed: u32,
   clutter_seed: u32,
 ) {
-  portfolio = generate(seed)
+  portfolio = each(generate(seed), generate_with_rulings(seed))
   portfolio.write()
   before = portfolio.surveyed()
 
