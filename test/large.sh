@@ -33,3 +33,13 @@ END
 head -n 5 out | diff expected -
 [ "$(grep -c '^Shortfall' out)" = 1 ]
 [ "$(grep -c '^  counted' out)" = 60000 ]
+
+# Signs all 60,000 pieces where they counted, and rejects them everywhere else.
+: > rulings
+"$PROGRAM" p --needs needs --max-uses 1 --rulings rulings > out || [ $? = 1 ]
+sed -n -e 's|^  counted .*  \(.*\)/.*\[\(.*\)\]$|sign \2 \1|p' \
+  -e 's|^  elsewhere .*  \(.*\)/.*\[\(.*\)\]$|reject \2 \1|p' out > rulings
+"$PROGRAM" p --needs needs --max-uses 1 --rulings rulings > out || [ $? = 1 ]
+head -n 5 out | diff expected -
+[ "$(grep -c '^  signed' out)" = 60000 ]
+[ "$(grep -c '^  rejected' out)" = 60000 ]
