@@ -23,6 +23,13 @@ pub data Allocation {
 pub fn allocate(problem: Problem, max_steps: Int? = none) -> Allocation {
   claim is_allowed(problem, result.served)
 
+  // Whatever else is filed, a signed piece serves its skill, and stays within the reuse limit.
+  claim every piece, skills in result.served {
+    skills.size <= problem.max_uses and every skill: Size {
+      if problem.is_signed(piece, skill) { skills.has(skill) }
+    }
+  }
+
   // The counts are true, and no allocation fills more places than they add up to.
   claim result.given.size == problem.needs.size
   claim every skill in 0..problem.needs.size { result.given[skill] == given(result.served, skill) }
@@ -95,7 +102,17 @@ pub fn allocate(problem: Problem, max_steps: Int? = none) -> Allocation {
 // Returns the most places that could be filled if nothing were signed. That takes no search, since
 // any choice of skills to complete fills as many.
 pub fn places_without_sign_offs(problem: Problem) -> Int {
-  allocate(Problem { ..problem, signed: Map() }, max_steps: 0).given.sum()
+  claim every other: List<List<Size>> {
+    if is_allowed(Problem { ..problem, signed: Map() }, other) { places(problem, other) <= result }
+  }
+
+  claim any served: List<List<Size>> {
+    is_allowed(Problem { ..problem, signed: Map() }, served) and places(problem, served) == result
+  }
+
+  unsigned = allocate(Problem { ..problem, signed: Map() }, max_steps: 0)
+  proof theorems.places_add_up(problem, unsigned.served, unsigned.given)
+  unsigned.given.sum()
 }
 
 fn propose(problem: Problem, max_steps: Int?) -> Allocation {

@@ -1,5 +1,5 @@
 // Checks an answer from scratch, so that nothing has to be proved about how it was found.
-import ./definitions { has_short_skill, is_held_back, is_split, wants_from_outside }
+import ./definitions { has_short_skill, is_held_back, is_split, supply_from, wants_from_outside }
 import ./problem { Problem, Rivalry }
 import ./theorems
 
@@ -31,6 +31,8 @@ pub fn is_starved(problem: Problem, served: [List<Size>], group: [Size]) -> Bool
   given = group.sum(skill => served.count(skills => skills.has(skill)))
   var supply = 0
   for piece, skills in problem.filed {
+    invariant supply == range_list(0, piece).sum(earlier => supply_from(problem, group, earlier))
+
     signed_elsewhere = problem.signed_for(piece).count(skill => not group.has(skill))
     supply += min(problem.max_uses - signed_elsewhere, group.count(skill => skills.has(skill)))
   }

@@ -80,22 +80,40 @@ fn run(options: Options) -> Outcome {
     last io.read_text(path) returned whole and path == options.needs.path() and whole == text
   }
 
-  // It's that survey's pieces that are allocated, with no limit on the search if it's exhaustive.
-  claim before allocation.allocate(problem, max_steps) {
-    last survey.survey returned found
-      and found.problem == problem
-      and (max_steps is none) == options.exhaustive
+  // It gets the rulings that were read from --rulings, and has none without that.
+  claim before survey.survey(_, _, _, _, ruled) {
+    if options.rulings is none {
+      ruled is none
+    } else {
+      last rulings.parse returned parsed and identical(ruled, some(parsed))
+    }
+  }
+
+  claim before rulings.parse(text, listed, max_uses) {
+    last io.read_text(path) returned whole
+      and options.rulings is some(file)
+      and path == file.path()
+      and whole == text
+      and max_uses == options.max_uses
+      and last requirements.parse returned parsed
+      and parsed == listed
+  }
+
+  // The report gets that survey, and the allocation of its pieces, which had no limit on the search
+  // if it's exhaustive.
+  claim before report.report(found, _) {
+    last survey.survey returned surveyed and identical(surveyed, found)
   }
 
   claim before report.report(found, allocated) {
-    last survey.survey returned surveyed
-      and surveyed == found
-      and last allocation.allocate returned answer
+    last allocation.allocate(posed, max_steps) returned answer
+      and identical(posed, found.problem)
+      and (max_steps is none) == options.exhaustive
       and answer == allocated
   }
 
-  // The verdict is a shortfall only if no allocation could fill every requirement, and it's enough
-  // only if one does.
+  // The verdict is a shortfall only if no allocation that keeps the rulings could fill every
+  // requirement, and it's enough only if one does.
   claim if succeeds and result == :shortfall {
     last survey.survey returned found and not can_fill_everything(found.problem)
   }

@@ -7,7 +7,11 @@ import ./requirements { Requirement }
 // The first 16 hex digits of a SHA-256. Unlike the whole of one, different contents can share it.
 pub type Fingerprint = u64
 
-pub fn fingerprint_of(digest: Digest) -> Fingerprint { digest.load_be64(0) }
+pub fn fingerprint_of(digest: Digest) -> Fingerprint {
+  claim result == big_endian(digest[..8])
+
+  digest.load_be64(0)
+}
 
 pub type Ruling =
   | reject_everywhere(Fingerprint)

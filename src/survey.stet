@@ -58,6 +58,13 @@ pub fn survey(
     last scan_folders returned scan and merges_just_the_copies(result, scan)
   }
 
+  // Rule 11: a piece is signed for a skill that lists it exactly when a ruling says so.
+  claim if succeeds {
+    last scan_folders returned scan and signs_as_ruled(result, scan, given_rulings else Rulings())
+  }
+
+  claim if succeeds { signs_only_what_it_files(result.problem) }
+
   // The allocation works from the same pieces that the report lists.
   claim if succeeds { files_what_it_lists(result) }
 
@@ -79,6 +86,18 @@ pub fn survey(
     }),
   })
 
+  prove every skill, listed_skill in skills {
+    every at, item in listed_skill.items {
+      if item.status is :piece(piece) {
+        digest_of(scan, scan.folders[skill][at]) is some(digest)
+          and filings.has(Filing { skill, digest })
+          and piece < merged.size
+          and merged.key_at(piece) == digest
+          and merged.value_at(piece).has(skill)
+      }
+    }
+  }
+
   needs = requirements.map(requirement => requirement.need)
   problem = Problem { needs, filed: merged.values(), max_uses, signed: sign_offs(merged, ruled) }
   fingerprints = given_rulings.map(_ => merged.keys().map(digest => fingerprint_of(digest)))
@@ -87,6 +106,20 @@ pub fn survey(
 
 // A sign-off only takes effect where its contents are a piece.
 fn sign_offs(merged: Map<Digest, List<Size>>, ruled: Rulings) -> Map<Size, Set<Size>> {
+  claim every piece, skills in result {
+    piece < merged.size and every skill in skills {
+      merged.value_at(piece).has(skill) and ruled.signs(fingerprint_of(merged.key_at(piece)), skill)
+    }
+  }
+
+  claim every piece in 0..merged.size {
+    every skill in merged.value_at(piece) {
+      if ruled.signs(fingerprint_of(merged.key_at(piece)), skill) {
+        result.get(piece) is some(skills) and skills.has(skill)
+      }
+    }
+  }
+
   var signed = Map<Size, Set<Size>>()
   for piece in 0..merged.size {
     fingerprint = fingerprint_of(merged.key_at(piece))
@@ -145,6 +178,14 @@ fn Scan.status_of(
   ruled: Rulings,
   merged: Map<Digest, List<Size>>,
 ) -> Status {
+  claim if result is :piece(piece) {
+    found is :file(stat)
+      and @contents.get(stat) is some(:read(digest))
+      and merged.position(digest) == piece
+      and not blanks.has(digest)
+      and not ruled.rejects(fingerprint_of(digest), skill)
+  }
+
   match found {
     :omitted(why) => :omitted(why)
     :file(stat) => match @contents[stat] {
@@ -220,6 +261,22 @@ spec fn merges_just_the_copies(survey: Survey, scan: Scan) -> Bool {
         (piece == other_piece) == (digest_at(scan, one) == digest_at(scan, other))
       }
     }
+  }
+}
+
+spec fn signs_as_ruled(survey: Survey, scan: Scan, ruled: Rulings) -> Bool {
+  every place: Place {
+    if piece_at(survey, place) is some(piece) and Size.of(place.skill) is some(skill) {
+      digest_at(scan, place) is some(digest)
+        and survey.problem.is_signed(piece, skill) == ruled.signs(fingerprint_of(digest), skill)
+    }
+  }
+}
+
+// So a sign-off that matches nothing takes no use.
+spec fn signs_only_what_it_files(problem: Problem) -> Bool {
+  every piece, skills in problem.signed {
+    piece < problem.filed.size and every skill in skills { problem.filed[piece].has(skill) }
   }
 }
 

@@ -3,6 +3,7 @@ import ./definitions {
   all_skills, fills_everything, given, given_to_group, groups_each_shortfall_once, groups_with,
   has_short_skill, is_allowed, is_held_back, is_indivisible, is_linked, is_real, is_split,
   need_of_group, shortfall, is_set_of_skills, is_starved, members_among, need, places, supply,
+  supply_from, signed, outsiders_among,
 }
 import ./problem { Problem, Rivalry }
 
@@ -21,11 +22,32 @@ pub proof fn supply_is_a_ceiling(problem: Problem, served: [List<Size>], group: 
   )
 
   prove every piece in 0..served.size {
-    members_among(group, served[piece])
-      <= min(problem.max_uses, members_among(group, problem.filed[piece]))
+    members_among(group, served[piece]) <= supply_from(problem, group, piece)
   } by {
-    pigeonhole(group.filter(skill => served[piece].has(skill)), skill => skill, served[piece])
+    uses_add_up(group, signed(problem, piece), served[piece])
   }
+
+  prove served.sum(skills => members_among(group, skills))
+    == range_list(0, served.size).sum(piece => members_among(group, served[piece]))
+}
+
+// The members that a piece serves, and the outsiders that it's signed for, each take one of its
+// uses.
+proof fn uses_add_up(group: [Size], signed_for: [Size], holders: [Size]) {
+  require group.all_distinct(skill => skill), signed_for.all_distinct(skill => skill)
+  require every skill in signed_for { holders.has(skill) }
+  claim members_among(group, holders) + outsiders_among(group, signed_for) <= holders.size
+
+  pigeonhole(
+    group.filter(skill => holders.has(skill)),
+    skill => skill,
+    holders.filter(skill => group.has(skill)),
+  )
+  pigeonhole(
+    signed_for.filter(skill => not group.has(skill)),
+    skill => skill,
+    holders.filter(skill => not group.has(skill)),
+  )
 }
 
 // One starved group rules out every allocation that would fill all of the requirements.
