@@ -26,9 +26,6 @@ pub proof fn supply_is_a_ceiling(problem: Problem, served: [List<Size>], group: 
   } by {
     uses_add_up(group, signed(problem, piece), served[piece])
   }
-
-  prove served.sum(skills => members_among(group, skills))
-    == range_list(0, served.size).sum(piece => members_among(group, served[piece]))
 }
 
 // The members that a piece serves, and the outsiders that it's signed for, each take one of its
