@@ -1,6 +1,6 @@
 # Evidence for Every Skill
 
-Surveys an apprentice's portfolio, and decides which skills have enough separate pieces of evidence. It merges copies and links, discounts untouched blank forms, and allocates the rest to complete as many skills as it can. It reports that allocation, and the groups of skills that compete for too little evidence.
+Surveys an apprentice's portfolio, and decides which skills have enough separate pieces of evidence. It merges copies and links, discounts untouched blank forms, and allocates the rest to complete as many skills as it can. It reports that allocation, and the groups of skills that compete for too little evidence. The coordinator can reject a piece, or sign it off for a skill.
 
 ## Running it
 
@@ -44,6 +44,7 @@ Welding: 1 of 2, short by 1
 | `--max-uses N` | How many skills one piece may serve, so 1 means no reuse. |
 | `--blank PATH` | A blank form, or a folder of them. Can be repeated. Each has to supply at least one form, or there is no survey. |
 | `--linked FOLDER` | A folder outside the portfolio that its links may lead into. Can be repeated. Other links out of it are reported and not followed. |
+| `--rulings FILE` | What the coordinator has rejected or signed off. See [Rulings](#rulings). |
 | `--exhaustive` | Never cut short the search for the most skills to complete. |
 
 It exits with 0 if every skill has enough, 1 for a shortfall, 2 if it couldn't survey, and 3 if the report couldn't be written.
@@ -63,13 +64,86 @@ Whether it's a file, a link or a folder, clutter isn't read or followed, and is 
 
 Finding the most skills that can be completed together is NP-hard. It's usually instant for 50 skills. With many more in one competing group, the search may stop after 5 to 20 seconds, and the report then says so. That never affects whether there's a shortfall, its size or the groups.
 
+## Rulings
+
+To carry on from the example above, survey with an empty file of rulings. Each piece's row then ends with its fingerprint:
+
+```sh
+touch rulings.txt
+./evidence portfolio --needs needs.txt --max-uses 1 --blank form.txt --rulings rulings.txt
+```
+```text
+...
+Brazing: 1 of 1, enough
+  counted      #1  Brazing/boiler.txt [679fab4fba0898be]
+
+Welding: 1 of 2, short by 1
+  elsewhere    #1  Welding/boiler.txt (serves Brazing) [679fab4fba0898be]
+  counted      #2  Welding/gate.txt [5f3999c5601d4d87]
+  duplicate    #2  Welding/gate2.txt [5f3999c5601d4d87]
+  blank form       Welding/next.txt
+```
+
+Sign off the boiler report, and reject the gate report, which nobody witnessed. The apprentice reworks it and files another job, and you survey again:
+
+```sh
+echo 'sign 679fab4fba0898be Brazing' >> rulings.txt
+echo 'reject 5f3999c5601d4d87' >> rulings.txt
+echo 'Job: gate, witnessed' > portfolio/Welding/gate.txt
+echo 'Job: tank' > portfolio/Brazing/tank.txt
+./evidence portfolio --needs needs.txt --max-uses 1 --blank form.txt --rulings rulings.txt
+```
+```text
+Skills with enough evidence: 1 of 2
+Required places filled: 2 of 3
+Separate pieces: 3, each usable for 1 skill
+Blank forms supplied: 1
+Places that could be filled without the sign-offs: 3 of 3
+
+Shortfall of 1: Welding
+  It needs 2, and its evidence can supply 1.
+
+Brazing: 1 of 1, enough
+  signed       #1  Brazing/boiler.txt [679fab4fba0898be]
+  spare        #2  Brazing/tank.txt [9c93c546c3bad4b2]
+
+Welding: 1 of 2, short by 1
+  elsewhere    #1  Welding/boiler.txt (serves Brazing) [679fab4fba0898be]
+  counted      #3  Welding/gate.txt [db793126d9c0d6ad]
+  rejected         Welding/gate2.txt [5f3999c5601d4d87]
+  blank form       Welding/next.txt
+```
+
+The boiler report stays with Brazing, though moving it would now complete Welding. The summary's last line appears only when dropping every sign-off, but no rejection, would fill more places.
+
+| Line | Meaning |
+|-|-|
+| `reject FINGERPRINT` | These contents aren't evidence for any skill. |
+| `reject FINGERPRINT SKILL` | They aren't evidence for this skill. |
+| `sign FINGERPRINT SKILL` | This piece serves this skill, which takes one of its uses. |
+
+Blank lines and lines that start with # are skipped, and a repeated ruling counts once. A fingerprint is the first 16 hex digits of the contents' SHA-256, in capitals or small letters. So a ruling follows copies, links and renames, but not a reworked file.
+
+Pieces are counted and numbered as if the rejected names weren't there. Skills compete only for the places and uses that aren't signed, though a group's need and supply include its signed places. A piece is contested if it has uses left, but fewer than the group's members that it's filed under and isn't signed or rejected for.
+
+A ruling matches nothing unless its contents would otherwise be a piece in that skill's folder, or in some skill's if it names none. So a blank form, clutter or an unreadable file can't be signed. Such a ruling has no effect and takes no use, and the summary lists its line.
+
+The survey exits with 2, and gives the file, the line and the reason, at the first line that does any of these, whether or not it matches anything:
+- It's malformed, or names a skill that isn't listed.
+- It makes a fingerprint both signed and rejected for one skill.
+- It signs a fingerprint for more skills than the reuse limit.
+- It signs more fingerprints for a skill than the skill needs.
+
+It also refuses a file of rulings that can't be read, and a ruling that fits two different pieces.
+
 ## How sure it is
 
 **Proved:**
-- Among the files that were found and read, two are the same piece exactly when they have the same SHA-256. One that has a blank form's SHA-256 is marked as a blank form, and every other one is a piece.
-- The allocation works from just those pieces, each under just the skills whose folders have it. No piece is made up.
+- Among the files that were found and read, one that has a blank form's SHA-256 is marked as a blank form. Any other is marked as rejected if its fingerprint is rejected for that skill, whatever its name, and otherwise it's a piece. Two are the same piece exactly when they have the same SHA-256.
+- A piece is signed for just the skills that have it as evidence and that its fingerprint is signed for. Reading the rulings, and looking a fingerprint up in them, are only tested.
+- The allocation works from just those pieces, each under just the skills whose folders have it and that it isn't rejected for. No piece is made up.
 - Each `--blank` is checked on every run, and there is no survey unless it gave at least one form. Finding the forms is only tested.
-- The survey gets the blanks that were read from every `--blank`, and no others, and the reuse limit and needs that were read. It scans each skill's own folder in the portfolio that was named. The report gets that survey and its allocation.
+- The survey gets the blanks that were read from every `--blank`, and no others, and the reuse limit, needs and rulings that were read. It scans each skill's own folder in the portfolio that was named. The report gets that survey and its allocation.
 - Each shortfall's section has a row for everything that was noted as unreadable in any of its members' folders.
 - With `--exhaustive`, the search never reports that it was cut short.
 - The program makes no call that changes a file.
@@ -77,17 +151,20 @@ Finding the most skills that can be completed together is NP-hard. It's usually 
 These start from what the walk listed and the hashes that were read, and stop before the report's rows are joined and printed. They take equal hashes to mean equal contents.
 
 **Checked on every run,** by a check that's proved to imply these for the pieces that were found. The program stops rather than report an allocation that fails it.
+- Each signed piece serves its skill. Below, "no allocation" means none that keeps the rulings.
 - No piece exceeds the reuse limit, serves a skill twice, or serves one that it wasn't filed under.
 - The verdict is a shortfall exactly when no allocation could fill every requirement.
 - No allocation fills more places, even if the search was cut short.
 - Every short skill is in a group, and no skill is in two. Each group has less than it needs, and no allocation would give it more.
 - All of a group's members compete. However it's split in two, the parts' shortfalls add up to less than the group's.
+- The number of places that could be filled without the sign-offs is exact. When it's shown is only tested.
 
 **Only tested:**
 - That the allocation passes that check, and completes the most skills possible, against exhaustive models.
-- Reading the command line and the list of needs.
+- Reading the command line, the list of needs and the rulings. Which line of generated rulings is refused is compared with a model.
+- Which rulings match nothing, and that one that fits two pieces is refused. That's tried on two real texts that have the same fingerprint.
 - Finding and hashing files and blank forms, following links, and noting what can't be read. The tests fail each disk call in turn, change a file or a blank form before each file operation, and make generated edits to a file between its listing and its reading. A script follows the advice that's given for links that lead outside. Denied permissions are tested on a simulated disk only.
 - Telling clutter by its name, and that adding it to a generated portfolio changes nothing in the report but its own rows.
-- The report's wording and numbers, and which pieces it calls contested. Generated portfolios' shortfalls and rows are compared with a model.
-- Which files in a `--blank` folder are forms, and that a folder that has one is accepted.
+- The report's wording, numbers and fingerprints, and which pieces it calls contested. Generated portfolios' shortfalls and rows are compared with a model, with and without rulings.
+- Which files in a `--blank` folder are forms, and which folders are accepted.
 - That a valid portfolio gets a verdict and not a refusal, and the exit code for each verdict.
