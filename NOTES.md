@@ -1,8 +1,7 @@
 # Notes
 
 ## Open questions about the spec
-- **Is a repeated ruling that matches nothing listed once, or for each of its lines?** It's listed for each, so that the coordinator can find them all. "Counts once" is taken to be about uses and places.
-- **Does a ruling that names a skill fit a piece in another skill's folder?** It's taken not to. If two different pieces have one fingerprint, a ruling is refused only if both are in the folder that it names, or if it names none.
+- **May `--sign` add to a file of rulings that's kept in the portfolio, or among the blank forms?** It's taken not to, and is refused if it has lines to add. That would change the portfolio (rule 7), or change a form, whose untouched copies would then count (rule 2). A file that a skill's folder reaches by a symbolic link is in the portfolio too.
 
 ## Rules that must always hold
 1. The same contents count as one piece, however many names, copies or links they have.
@@ -16,6 +15,9 @@
 9. Every `--blank` supplies at least one form, or there is no survey. A folder has to supply one that isn't called Thumbs.db, ehthumbs.db or desktop.ini.
 10. Rejected contents never count where they're rejected, under any name.
 11. A signed piece serves its skill while it's evidence there, whatever else is filed, and never exceeds the reuse limit.
+12. `--sign` adds all of its lines or none, and never loses or alters a ruling.
+13. It signs only pieces that counted, and only for the skills that were named.
+14. It never leaves a file of rulings that the same survey would refuse.
 
 ## Other rules
 - The allocation completes as many skills as it can, and then fills as many of the remaining places as it can.
@@ -27,10 +29,13 @@
 - A link that leaves the named folders also gets a line on standard error, up to about 64 of them.
 - A blank form stops the survey if it can't be read or changes meanwhile, since its copies would otherwise count. So does an empty file that `--blank` names, and a broken link in a folder of forms. A link out of that folder needs a `--blank` for its target. The message names what couldn't be read, in place of "no blank forms", even if the folder has nothing else.
 - A name in a skill's folder that's clutter says so, even if it has a blank form's contents or `--blank` names it.
-- Any option but `--blank` and `--linked` is refused if it's given twice.
+- Any option but `--blank`, `--linked` and `--sign` is refused if it's given twice.
 - A skill may need 0 pieces. A list with no skills, or with one skill twice, is refused.
 - When skills can't all be completed, the ones that need fewer pieces beyond their signed ones, and then the ones listed first, tend to be preferred among equally good allocations. The same portfolio, list and rulings always give the same report.
 - In a ruling, `reject` and `sign` are in small letters, and any run of spaces or tabs separates the words.
 - The rulings' lines are checked before the portfolio is read, so a mistake in any of them is reported before a ruling that fits two pieces.
+- A repeated ruling that matches nothing is listed for each of its lines.
+- A ruling that names a skill doesn't fit a piece in another skill's folder. So if two different pieces have one fingerprint, it's refused only if both are in the folder that it names.
+- If `--sign` names several skills that can't be signed, the reason names one. An unlisted skill comes before a short one.
 - A contested piece's row gives its name in the first member that competes for it, and not in one that it's signed for.
 - Control characters and invalid bytes in a name are shown as U+FFFD.

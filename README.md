@@ -122,7 +122,7 @@ The boiler report stays with Brazing, though moving it would now complete Weldin
 | `reject FINGERPRINT SKILL` | They aren't evidence for this skill. |
 | `sign FINGERPRINT SKILL` | This piece serves this skill, which takes one of its uses. |
 
-Blank lines and lines that start with # are skipped, and a repeated ruling counts once. A fingerprint is the first 16 hex digits of the contents' SHA-256, in capitals or small letters. So a ruling follows copies, links and renames, but not a reworked file.
+Blank lines and lines that start with # are skipped, and a repeated ruling counts once. A fingerprint is the first 16 hex digits of the contents' SHA-256, in capitals or small letters. So a ruling follows copies, links and renames, but not a reworked file. Someone who prepares two files with one fingerprint could have one signed and then swap in the other unnoticed.
 
 Pieces are counted and numbered as if the rejected names weren't there. Skills compete only for the places and uses that aren't signed, though a group's need and supply include its signed places. A piece is contested if it has uses left, but fewer than the group's members that it's filed under and isn't signed or rejected for.
 
