@@ -48,8 +48,11 @@ claim never uses files except [files.read]
 
 fn run(options: Options) -> Outcome {
   // The survey gets the coordinator's portfolio, list and limit, and just the blanks supplied.
-  claim before survey.survey(portfolio, listed, _, max_uses, _) {
-    portfolio == options.portfolio.path()
+  claim before survey.survey(scan, listed, _, max_uses, _) {
+    last survey.scan_portfolio(portfolio, skills) returned scanned
+      and identical(scanned, scan)
+      and portfolio == options.portfolio.path()
+      and skills == listed
       and max_uses == options.max_uses
       and last requirements.parse returned parsed
       and parsed == listed
@@ -135,7 +138,8 @@ fn run(options: Options) -> Outcome {
   // The runtime is what lets links into these. A mistyped one would only show up as a shortfall.
   for folder in options.linked { _ = walk.Tree.open(folder.path()) }
 
-  found = survey.survey(options.portfolio.path(), required, blanks, options.max_uses, ruled)
+  scan = survey.scan_portfolio(options.portfolio.path(), required)
+  found = survey.survey(scan, required, blanks, options.max_uses, ruled)
   allocated =
     allocation.allocate(found.problem, if options.exhaustive { none } else { search_steps })
   io.write_stdout(report.report(found, allocated)) catch e {

@@ -326,7 +326,8 @@ fn Portfolio.surveyed(self) -> Text {
   required = Skill.all.map(skill => Requirement { skill: skill.name, need: @needs[Int(skill)] })
   ruled = rulings.parse(@rulings.map(ruling => ruling.line()).join("\n"), required, @max_uses)
   blanks = Set.of([sha256.sha256("blank")])
-  found = survey.survey(top, required, blanks, @max_uses, if @has_rulings { ruled } else { none })
+  scan = survey.scan_portfolio(top, required)
+  found = survey.survey(scan, required, blanks, @max_uses, if @has_rulings { ruled } else { none })
   report.report(found, allocation.allocate(found.problem))
 }
 

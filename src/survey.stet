@@ -23,15 +23,48 @@ pub data Survey {
 }
 
 // What's on the disk: the entries in each skill's folder, and the contents of those that are files.
-data Scan { folders: List<List<Entry>>, contents: Map<io.Stat, Contents> }
+pub type Scan {
+  folders: List<List<Entry>>,
+  contents: Map<io.Stat, Contents>,
+  other_folders: List<Text>,
+}
+
+// Reads the portfolio. One scan can be surveyed under different rulings.
+pub fn scan_portfolio(portfolio: Path, requirements: [Requirement]) -> Scan {
+  // Each skill gets what's in its own folder, in that portfolio.
+  claim if succeeds { result.folders.size == requirements.size }
+  claim if succeeds {
+    last Tree.open(top) returned tree
+      and top == portfolio
+      and every skill, entries in result.folders {
+        any Tree.walk_folder(walked_tree, name) returned walked {
+          walked_tree == tree and name == requirements[skill].skill and walked == entries
+        }
+      }
+  }
+
+  claim if succeeds {
+    last contents.read_each returned hashed and hashed == result.contents
+  }
+
+  tree = Tree.open(portfolio)
+  listed = Set.of(requirements.map(requirement => requirement.skill))
+  other_folders = tree.names().filter(name => not listed.has(name) and tree.is_folder(name))
+
+  folders = requirements.map(requirement => tree.walk_folder(requirement.skill))
+  contents_by_file = contents.read_each(tree, folders.join([]))
+  Scan { folders, contents: contents_by_file, other_folders }
+}
 
 pub fn survey(
-  portfolio: Path,
+  scan: Scan,
   requirements: [Requirement],
   blanks: Set<Digest>,
   max_uses: MaxUses,
   given_rulings: Rulings? = none,
 ) -> Survey {
+  require scan.folders.size == requirements.size
+
   // The allocation and the report get the coordinator's skills, needs and limit.
   claim if succeeds {
     result.problem.max_uses == max_uses
@@ -40,39 +73,20 @@ pub fn survey(
       and every at, skill in result.skills { skill.name == requirements[at].skill }
   }
 
-  // The scan is of that portfolio, and of those skills in that order.
-  claim before scan_folders(scanned, skills_scanned) {
-    skills_scanned == requirements
-      and last Tree.open(top) returned opened
-      and top == portfolio
-      and opened == scanned
-  }
-
   // Rules 1, 2 and 10, for what the scan found.
   claim if succeeds {
-    last scan_folders returned scan
-      and accounts_for_each_entry(result, scan, blanks, given_rulings else Rulings())
+    accounts_for_each_entry(result, scan, blanks, given_rulings else Rulings())
   }
 
-  claim if succeeds {
-    last scan_folders returned scan and merges_just_the_copies(result, scan)
-  }
+  claim if succeeds { merges_just_the_copies(result, scan) }
 
   // Rule 11: a piece is signed for a skill that lists it exactly when a ruling says so.
-  claim if succeeds {
-    last scan_folders returned scan and signs_as_ruled(result, scan, given_rulings else Rulings())
-  }
-
+  claim if succeeds { signs_as_ruled(result, scan, given_rulings else Rulings()) }
   claim if succeeds { signs_only_what_it_files(result.problem) }
 
   // The allocation works from the same pieces that the report lists.
   claim if succeeds { files_what_it_lists(result) }
 
-  tree = Tree.open(portfolio)
-  listed = Set.of(requirements.map(requirement => requirement.skill))
-  other_folders = tree.names().filter(name => not listed.has(name) and tree.is_folder(name))
-
-  scan = scan_folders(tree, requirements)
   ruled = given_rulings else Rulings()
   var filings = scan.filings()
   unmatched = ruled.unmatched_lines(filings, blanks)
@@ -101,7 +115,14 @@ pub fn survey(
   needs = requirements.map(requirement => requirement.need)
   problem = Problem { needs, filed: merged.values(), max_uses, signed: sign_offs(merged, ruled) }
   fingerprints = given_rulings.map(_ => merged.keys().map(digest => fingerprint_of(digest)))
-  Survey { skills, problem, blank_count: blanks.size, other_folders, fingerprints, unmatched }
+  Survey {
+    skills,
+    problem,
+    blank_count: blanks.size,
+    other_folders: scan.other_folders,
+    fingerprints,
+    unmatched,
+  }
 }
 
 // A sign-off only takes effect where its contents are a piece.
@@ -128,22 +149,6 @@ fn sign_offs(merged: Map<Digest, List<Size>>, ruled: Rulings) -> Map<Size, Set<S
   }
 
   signed
-}
-
-fn scan_folders(tree: Tree, requirements: [Requirement]) -> Scan {
-  // Each skill gets what's in its own folder.
-  claim result.folders.size == requirements.size
-  claim every skill, entries in result.folders {
-    any Tree.walk_folder(walked_tree, name) returned walked {
-      walked_tree == tree and name == requirements[skill].skill and walked == entries
-    }
-  }
-
-  claim last contents.read_each returned hashed and hashed == result.contents
-
-  folders = requirements.map(requirement => tree.walk_folder(requirement.skill))
-  contents_by_file = contents.read_each(tree, folders.join([]))
-  Scan { folders, contents: contents_by_file }
 }
 
 fn Scan.filings(self) -> List<Filing> {
