@@ -24,6 +24,7 @@ pub data Survey {
 
 // What's on the disk: the entries in each skill's folder, and the contents of those that are files.
 pub type Scan {
+  tree: Tree,
   folders: List<List<Entry>>,
   contents: Map<io.Stat, Contents>,
   other_folders: List<Text>,
@@ -53,7 +54,27 @@ pub fn scan_portfolio(portfolio: Path, requirements: [Requirement]) -> Scan {
 
   folders = requirements.map(requirement => tree.walk_folder(requirement.skill))
   contents_by_file = contents.read_each(tree, folders.join([]))
-  Scan { folders, contents: contents_by_file, other_folders }
+  Scan { tree, folders, contents: contents_by_file, other_folders }
+}
+
+// Whether saving this file would change the portfolio, including what its skills' folders link to.
+pub fn Scan.includes(self, file: Path) -> Bool {
+  if io.is_within(file, @tree.top) { return true }
+
+  stat = io.stat(file) else fail io.error(file, :missing)
+  for entries in @folders {
+    for entry in entries {
+      may_be_it = match entry.found {
+        :file(listed) => listed.is_same_file(stat)
+        :omitted(why) => why == :empty and stat.size == 0
+      }
+
+      // This compares where the names lead, since a hard link keeps its contents through a save.
+      if may_be_it and io.is_within(@tree.path_of(entry.name), file) { return true }
+    }
+  }
+
+  false
 }
 
 pub fn survey(

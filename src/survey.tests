@@ -28,3 +28,18 @@ test "copies and links are one piece, and blank or unreadable files are none" {
     == [:piece(1), :omitted(:unreadable(:denied)), :piece(0)]
   expect found.other_folders == ["c"]
 }
+
+test "a portfolio includes what's in it and what its skills link to, empty or not" {
+  text = each("", "report")
+  included: List<Path> = ["top/loose", "top/.hidden", "top/a/1", "camera/1", "scanner/1"]
+  excluded: List<Path> = ["top 2/1", "camera/2", "hard"]
+  for path in included + excluded { Fs.write_file(path.display(), text) }
+  file_details.make_symlink("../../camera/1", "top/a/2")
+  file_details.make_symlink("../../scanner", "top/a/3")
+  file_details.make_hard_link("hard", "top/a/4")
+  file_details.make_symlink("top/loose", "alias")
+
+  scan = scan_portfolio("top", [Requirement { skill: "a", need: 1 }])
+  for path in included + ["alias"] { expect scan.includes(path) }
+  for path in excluded { expect not scan.includes(path) }
+}

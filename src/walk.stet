@@ -26,7 +26,7 @@ pub type Found = file(io.Stat) | omitted(Omission)
 pub data Entry { name: Text, found: Found }
 
 // A folder that the coordinator named.
-pub type Tree { top: Path, id: FileId }
+pub type Tree { pub readonly top: Path, id: FileId }
 
 type Visit = folder(FileId) | leaf(Found)
 
