@@ -1,4 +1,5 @@
 import cli
+import file_changes { Snapshot }
 import io
 import system
 import ./allocation
@@ -9,7 +10,8 @@ import ./problem { MaxUses }
 import ./report
 import ./requirements { Invalid }
 import ./rulings { InvalidRuling, Rulings }
-import ./survey
+import ./signing { CannotSign }
+import ./survey { Scan }
 import ./walk
 
 // Decides which skills have enough separate pieces of evidence. PORTFOLIO has a folder for each.
@@ -21,8 +23,9 @@ data Options {
   linked: List<cli.File>,  // a folder outside the portfolio that its links may lead into
   // what's rejected or signed, with a line such as "reject FINGERPRINT" for each
   rulings: cli.File?,
+  sign: List<Text>,  // a skill to sign off, by adding its counted pieces to the rulings
   exhaustive: Bool,  // search for the most skills to complete, however long that takes
-}
+} where sign.is_empty() or rulings is not none, "--sign needs --rulings"
 
 Options is cli.Cli {
   portfolio as "PORTFOLIO",
@@ -30,7 +33,8 @@ Options is cli.Cli {
   max_uses as "--max-uses N",
   blank as "--blank PATH",
   linked as "--linked FOLDER",
-  rulings as "--rulings FILE"
+  rulings as "--rulings FILE",
+  sign as "--sign SKILL"
 }
 
 table Outcome | exit_code: u8 {
@@ -40,11 +44,13 @@ table Outcome | exit_code: u8 {
   lost_output | 3
 }
 
+data CannotSave { reason: Text }
+
 // This is 5 to 20 seconds' work. Counting steps, and not time, gives one report on any machine.
 const search_steps = 500_000_000
 
-// The survey never changes the portfolio, or any other file.
-claim never uses files except [files.read]
+// The survey changes no file but the rulings.
+claim never uses files except [files.read, save_rulings]
 
 fn run(options: Options) -> Outcome {
   // The survey gets the coordinator's portfolio, list and limit, and just the blanks supplied.
@@ -126,11 +132,14 @@ fn run(options: Options) -> Outcome {
   }
 
   required = requirements.parse(io.read_text(options.needs.path()))
-  ruled: Rulings? = if options.rulings is some(file) {
-    rulings.parse(io.read_text(file.path()), required, options.max_uses)
-  } else {
+  written = if options.rulings is some(file) { io.read_text(file.path()) } else { "" }
+  ruled: Rulings? = if options.rulings is none {
     none
+  } else {
+    rulings.parse(written, required, options.max_uses)
   }
+
+  skills_to_sign = signing.find_skills(options.sign, required)
 
   var blanks = Set<Digest>()
   for form in options.blank { blanks.extend(contents.blank_forms(form.path())) }
@@ -139,14 +148,51 @@ fn run(options: Options) -> Outcome {
   for folder in options.linked { _ = walk.Tree.open(folder.path()) }
 
   scan = survey.scan_portfolio(options.portfolio.path(), required)
-  found = survey.survey(scan, required, blanks, options.max_uses, ruled)
-  allocated =
-    allocation.allocate(found.problem, if options.exhaustive { none } else { search_steps })
+  max_steps: Int? = if options.exhaustive { none } else { search_steps }
+  var found = survey.survey(scan, required, blanks, options.max_uses, ruled)
+  var allocated = allocation.allocate(found.problem, max_steps)
+
+  // Signing can change how the other skills are served, so the survey is made again. Saving comes
+  // last, so that a refusal leaves the file as it was.
+  sign_offs = signing.counted(found, allocated, skills_to_sign)
+  if not sign_offs.is_empty() {
+    extended = signing.with_lines(written, found, sign_offs)
+    found = {
+      with_sign_offs = rulings.parse(extended, required, options.max_uses)
+      survey.survey(scan, required, blanks, options.max_uses, with_sign_offs)
+    } catch invalid {
+      fail signing.blame(invalid, extended, found, sign_offs)
+    }
+
+    allocated = allocation.allocate(found.problem, max_steps)
+    save_rulings(options, scan, written, extended)
+  }
+
   io.write_stdout(report.report(found, allocated)) catch e {
     return complain(:lost_output, "the report is incomplete: {e}")
   }
 
   if allocated.groups.is_empty() { :enough } else { :shortfall }
+}
+
+// Replaces the whole file, since a crash while appending could leave some of the lines. It has to
+// be as it was read, or a ruling that was made meanwhile would be lost.
+fn save_rulings(options: Options, scan: Scan, written: Str, extended: Str) {
+  file = options.rulings else panic("--sign needs --rulings")
+  path = file.path()
+  {
+    if io.stat(path)?.kind != :file { fail CannotSave { reason: "it isn't an ordinary file" } }
+    if scan.includes(path) { fail CannotSave { reason: "it's part of the portfolio" } }
+    for form in options.blank {
+      if io.is_within(path, form.path()) {
+        fail CannotSave { reason: "it's among the blank forms" }
+      }
+    }
+
+    Snapshot { bytes: copy written.bytes }.replace_if_unchanged(path, extended)
+  } catch io.Error(failure) {
+    fail CannotSave { reason: failure.unquoted() }
+  }
 }
 
 fn complain(outcome: Outcome, message: Str) -> Outcome {
@@ -165,6 +211,8 @@ fn main() -> u8 {
         file = options.rulings else panic("rulings only come from --rulings")
         "{file.text()}:{invalid.line_number}: {invalid.mistake.message}"
       }
+      CannotSign(refused) => "can't sign {refused.skill}: {refused.why.message()}"
+      CannotSave(refused) => "can't add to the file of rulings: {refused.reason}"
       UnreadableBlank(blank) =>
         "can't read the blank form {blank.path} ({report.describe(blank.why, "--blank")})"
       NoBlankForms(empty) => "{empty.folder}: there are no blank forms in this folder"

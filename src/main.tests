@@ -1,7 +1,9 @@
 // These tests run the real main on a simulated machine.
 import random
 import sim
-import server/scenarios { CommandResult, main_host, run_command, start_command, write_file }
+import server/scenarios {
+  CommandResult, main_host, read_file, run_command, start_command, write_file,
+}
 import ./problem { Problem }
 
 const usual = "p --needs needs --blank form --max-uses"
@@ -829,5 +831,200 @@ test "the summary says when the sign-offs cost a place" with scenarios {
 
   with_files(files, () => {
     expect run_command("{with_rulings} 1") == CommandResult { exit_code: 1, stdout: "{expected}\n" }
+  })
+}
+
+const tap = "96620dab5fed13cd"
+
+// Checks what --sign says and leaves in the file, and that the next survey says the same.
+fn expect_signing(survey_command: Str, sign: Str, expected: CommandResult, saved: Str) {
+  expect run_command("{survey_command} {sign}") == expected
+  expect read_file("rulings") == saved
+  expect run_command(survey_command) == expected
+}
+
+fn expect_no_signing(command: Str, message: Str, path: Str = "rulings") {
+  before = read_file(path)
+  expect run_command(command) == refusal(message)
+  expect read_file(path) == before
+}
+
+test "--sign signs the pieces that counted for that skill, and no others" with scenarios {
+  files = [
+    ("needs", "Brazing: 1\nWelding: 2\n"),
+    ("form", "Job:\n"),
+    ("rulings", ""),
+    ("p/Brazing/boiler.txt", "Job: boiler\n"),
+    ("p/Welding/boiler.txt", "Job: boiler\n"),
+    ("p/Welding/gate.txt", "Job: gate\n"),
+    ("p/Welding/gate2.txt", "Job: gate\n"),
+    ("p/Welding/next.txt", "Job:\n"),
+  ]
+
+  expected = """
+    Skills with enough evidence: 2 of 2
+    Required places filled: 3 of 3
+    Separate pieces: 2, each usable for 2 skills
+    Blank forms supplied: 1
+
+    Brazing: 1 of 1, enough
+      counted      #1  Brazing/boiler.txt [679fab4fba0898be]
+
+    Welding: 2 of 2, enough
+      signed       #1  Welding/boiler.txt [679fab4fba0898be]
+      signed       #2  Welding/gate.txt [5f3999c5601d4d87]
+      duplicate    #2  Welding/gate2.txt [5f3999c5601d4d87]
+      blank form       Welding/next.txt
+    """
+
+  with_files(files, () => {
+    expect_signing(
+      "{with_rulings} 2 --blank form",
+      "--sign Welding",
+      CommandResult { exit_code: 0, stdout: "{expected}\n" },
+      saved: "sign {boiler} Welding\nsign {gate} Welding\n",
+    )
+  })
+}
+
+test "--sign adds just what isn't signed yet, though another skill is short" with scenarios {
+  written = "sign {boiler} Brazing\nsign 092a2fdbbaebf2d2 Pipe work\n# checked in March"
+  files = [
+    ("needs", "Brazing: 1\nWelding: 2\nPipe work: 2\n"),
+    ("rulings", written[..]),
+    ("p/Brazing/boiler.txt", "Job: boiler\n"),
+    ("p/Brazing/tank.txt", "Job: tank\n"),
+    ("p/Welding/boiler.txt", "Job: boiler\n"),
+    ("p/Pipe work/sink.txt", "Job: sink\n"),
+    ("p/Pipe work/tap.txt", "Job: tap\n"),
+  ]
+
+  expected = """
+    Skills with enough evidence: 2 of 3
+    Required places filled: 3 of 5
+    Separate pieces: 4, each usable for 1 skill
+    Blank forms supplied: 0
+    Places that could be filled without the sign-offs: 4 of 5
+
+    Shortfall of 2: Welding
+      It needs 2, and its evidence can supply 0.
+
+    Brazing: 1 of 1, enough
+      signed       #1  Brazing/boiler.txt [679fab4fba0898be]
+      spare        #2  Brazing/tank.txt [9c93c546c3bad4b2]
+
+    Welding: 0 of 2, short by 2
+      elsewhere    #1  Welding/boiler.txt (serves Brazing) [679fab4fba0898be]
+
+    Pipe work: 2 of 2, enough
+      signed       #3  Pipe work/sink.txt [092a2fdbbaebf2d2]
+      signed       #4  Pipe work/tap.txt [96620dab5fed13cd]
+    """
+
+  with_files(files, () => {
+    expect_signing(
+      "{with_rulings} 1",
+      "--sign 'Pipe work' --sign Brazing --sign 'Pipe work'",
+      CommandResult { exit_code: 1, stdout: "{expected}\n" },
+      saved: "{written}\nsign {tap} Pipe work\n",
+    )
+  })
+}
+
+test "nothing is signed if one of the skills is short or isn't listed" with scenarios {
+  expected = """
+    Skills with enough evidence: 1 of 2
+    Required places filled: 2 of 3
+    Separate pieces: 2, each usable for 1 skill
+    Blank forms supplied: 0
+
+    Shortfall of 1: Welding
+      It needs 2, and its evidence can supply 1.
+
+    Brazing: 1 of 1, enough
+      counted      #1  Brazing/boiler.txt [679fab4fba0898be]
+
+    Welding: 1 of 2, short by 1
+      counted      #2  Welding/gate.txt [5f3999c5601d4d87]
+    """
+
+  with_boiler_and_gate(() => {
+    write_file("needs", "Brazing: 1\nWelding: 2\n")
+    write_file("rulings", "")
+    expect_no_signing(
+      "{with_rulings} 1 --sign Brazing --sign Welding",
+      "can't sign Welding: this skill is short by 1",
+    )
+    expect_no_signing(
+      "{with_rulings} 1 {each("", "--sign Brazing")} --sign Soldering",
+      "can't sign Soldering: this skill isn't in the list of needs",
+    )
+    expect run_command("{with_rulings} 1") == CommandResult { exit_code: 1, stdout: "{expected}\n" }
+  })
+}
+
+test "nothing is signed if a sign-off that matches nothing has the place or the use"
+    with scenarios {
+  with_boiler_and_gate(() => {
+    write_file("rulings", "sign {gate} Brazing\n")
+    expect_no_signing(
+      "{with_rulings} 1 --sign Welding",
+      "can't sign Welding: this fingerprint would be signed for more skills than the reuse limit",
+    )
+
+    write_file("needs", "Brazing: 1\n")
+    write_file("rulings", "sign fac0bac70a7ea5e2 Brazing\n")
+    expect_no_signing(
+      "{with_rulings} 1 --sign Brazing",
+      "can't sign Brazing: this skill would have more fingerprints signed than it needs",
+    )
+  })
+}
+
+test "nothing is signed if a new line would fit two pieces" with scenarios {
+  with_boiler_and_gate(() => {
+    write_file("needs", "Brazing: 1\nWelding: {each(1, 2, 3)}\n")
+    write_file("rulings", "")
+    for at, twin in twins { write_file("p/Welding/{at}", twin) }
+    expect_no_signing(
+      "{with_rulings} 1 --sign Welding --sign Brazing",
+      "can't sign Welding: this ruling fits two different pieces, which have the same fingerprint",
+    )
+  })
+}
+
+test "--sign needs a file of rulings that a survey would accept" with scenarios {
+  with_boiler_and_gate(() => {
+    expect run_command("p --needs needs --max-uses 1 --sign Welding")
+      == refusal("--sign needs --rulings (see --help)")
+
+    command = "{with_rulings} 1 --sign Welding"
+    expect_no_signing(command, "rulings: no such file or folder")
+    write_file("rulings", "reject 0\n")
+    expect_no_signing(command, "rulings:1: a fingerprint has to be 16 hex digits")
+  })
+}
+
+test "--sign changes neither the portfolio nor a blank form" with scenarios {
+  with_boiler_and_gate(() => {
+    (path, reason) = each(
+      ("p/rulings", "it's part of the portfolio"),
+      ("p/Brazing/rulings", "it's part of the portfolio"),
+      ("forms/rulings", "it's among the blank forms"),
+    )
+    write_file("forms/job", "Job:\n")
+    write_file(path, "")
+    command = "p --needs needs --max-uses 1 --blank forms --rulings {path}"
+    expect_no_signing(
+      "{command} --sign Welding",
+      "can't add to the file of rulings: {reason}",
+      path,
+    )
+
+    // With nothing to add, it doesn't matter where the file is.
+    write_file(path, "sign {gate} Welding")
+    result = run_command("{command} --sign Welding")
+    expect result.exit_code == 0 and result == run_command(command)
+    expect read_file(path) == "sign {gate} Welding"
   })
 }
