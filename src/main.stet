@@ -175,8 +175,6 @@ fn run(options: Options) -> Outcome {
   if allocated.groups.is_empty() { :enough } else { :shortfall }
 }
 
-// Replaces the whole file, since a crash while appending could leave some of the lines. It has to
-// be as it was read, or a ruling that was made meanwhile would be lost.
 fn save_rulings(options: Options, scan: Scan, written: Str, extended: Str) {
   file = options.rulings else panic("--sign needs --rulings")
   path = file.path()
@@ -189,9 +187,25 @@ fn save_rulings(options: Options, scan: Scan, written: Str, extended: Str) {
       }
     }
 
-    Snapshot { bytes: copy written.bytes }.replace_if_unchanged(path, extended)
+    replace_text(path, written, extended)
   } catch io.Error(failure) {
     fail CannotSave { reason: failure.unquoted() }
+  }
+}
+
+// Replaces the whole file, since a crash while appending could leave some of the lines. It has to
+// be as it was read, or a ruling that was made meanwhile would be lost.
+fn replace_text(path: Path, written: Str, extended: Str) {
+  Snapshot { bytes: copy written.bytes }.replace_if_unchanged(path, extended) catch failure {
+    // The last step, which syncs the folder, can fail with the lines in place. Another run may have
+    // seen them by now, so they aren't taken back.
+    now = io.read(path) catch _ { fail failure }
+    if not now.starts_with(extended) { fail failure }
+    io.sync_parent(path) catch e {
+      io.print_error(
+        "evidence: the lines were added, but a power cut could undo that: {e.unquoted()}"
+      )
+    }
   }
 }
 
