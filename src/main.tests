@@ -1,5 +1,7 @@
 // These tests run the real main on a simulated machine.
+import codec
 import random
+import sha256
 import sim
 import server/scenarios {
   CommandResult, main_host, read_file, run_command, start_command, write_file,
@@ -1138,5 +1140,77 @@ test "a ruling that's added by hand is kept, unless it comes between the last lo
     expect outcomes.count(outcome => outcome == overwritten) <= 5
     outcomes.dedup()
     expect outcomes == [(2, march + by_hand), overwritten, (0, march_signed + by_hand)]
+  })
+}
+
+type Verb = sign | reject
+
+// What --sign should leave in the file, worked out from the report of a survey without it. This is
+// none if one of the skills is short.
+fn signed_by_hand(written: Str, report: Str, skills: [Folder]) -> Text? {
+  var lines = ""
+  for section in report.split_text("\n\n") {
+    skill = skills.first_where(one => section.starts_with("{one.name}: ")) else continue
+    if not section.lines()[0].ends_with(", enough") { return none }
+    for row in section.lines().filter(line => line.starts_with("  counted")) {
+      lines.add("sign {row.last_bytes(17)[..16]} {skill.name}\n")
+    }
+  }
+
+  if lines != "" and written != "" and not written.ends_with("\n") { lines = "\n" + lines }
+  written + lines
+}
+
+test "--sign does what copying the counted rows by hand and surveying again would" (seed: u32)
+    with scenarios {
+  with_files([("form", "blank")], () => {
+    var rng = random.new(Int(seed))
+    write_file("needs", "c: {rng.below(3)}\na: {rng.below(3)}\nb: {rng.below(4)}\n")
+    for at in 0..8 + rng.below(16) {
+      content = Content.all[rng.below(Content.all.size)]
+      write_file("p/{Folder.all[rng.below(3)].name}/{at}", content.name)
+    }
+
+    var written = ""
+    for _ in 0..rng.below(4) {
+      fingerprint = codec.hex(sha256.sha256(Content.all[rng.below(Content.all.size)].name)[..8])
+      written.add("\n{Verb.all[rng.below(2)].name} {fingerprint} {Folder.all[rng.below(3)].name}")
+    }
+
+    written.add(["", "\n", "\r\n"][rng.below(3)])
+    write_file("rulings", written)
+    var skills = List<Folder>()
+    for _ in 0..=rng.below(3) { skills.push(Folder.all[rng.below(3)]) }
+
+    command = "{with_rulings} {1 + rng.below(2)} --blank form"
+    before = run_command(command)
+    result = run_command(command + skills.map(skill => " --sign {skill.name}").join(""))
+    saved = read_file("rulings")
+    if before.exit_code == 2 {
+      expect result == before and saved == written
+      return
+    }
+
+    if signed_by_hand(written, before.stdout, skills) is some(expected) {
+      write_file("rulings", expected)
+      after = run_command(command)
+      if after.exit_code != 2 {
+        expect result == after and saved == expected
+        return
+      }
+
+      // The refusal gives a line, and --sign gives that line's skill.
+      (number, some(reason)) =
+        after.stderr.trim_prefix("evidence: rulings:").cut(':') else panic("no line")
+      line = expected.lines()[(number.to_int() else 0) - 1]
+      expect result.stderr == "evidence: can't sign {line.last_bytes(1)}:{reason}"
+    } else {
+      expect skills.any(skill => {
+        result.stderr.starts_with("evidence: can't sign {skill.name}: this skill is short by ")
+          and signed_by_hand(written, before.stdout, [skill]) is none
+      })
+    }
+
+    expect result.exit_code == 2 and result.stdout == "" and saved == written
   })
 }
