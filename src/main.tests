@@ -1214,3 +1214,17 @@ test "--sign does what copying the counted rows by hand and surveying again woul
     expect result.exit_code == 2 and result.stdout == "" and saved == written
   })
 }
+
+test "the report is allocated again, since signing can move other skills' pieces" with scenarios {
+  with_files([("needs", "a: 1\nb: 1\nc: 2\n"), ("rulings", "")], () => {
+    for name in ["a/1", "a/2", "a/3", "b/2", "b/3", "c/1", "c/5"] {
+      write_file("p/{name}", name[2..])
+    }
+
+    expect run_command("{with_rulings} 1").stdout.contains("counted      #3  a/3")
+
+    result = run_command("{with_rulings} 1 --sign c")
+    expect result.stdout.contains("counted      #2  a/2")
+      and result == run_command("{with_rulings} 1")
+  })
+}

@@ -43,3 +43,12 @@ sed -n -e 's|^  counted .*  \(.*\)/.*\[\(.*\)\]$|sign \2 \1|p' \
 head -n 5 out | diff expected -
 [ "$(grep -c '^  signed' out)" = 60000 ]
 [ "$(grep -c '^  rejected' out)" = 60000 ]
+
+# --sign adds the lines for all 500 complete skills, which are those that were copied above.
+names=$(sed -n 's|^\([0-9]*\): 120 of 120, enough$|--sign \1|p' out)
+grep '^sign' rulings > copied
+: > rulings
+"$PROGRAM" p --needs needs --max-uses 1 --rulings rulings $names > out || [ $? = 1 ]
+cmp copied rulings
+[ "$(grep -c '^  signed' out)" = 60000 ]
+"$PROGRAM" p --needs needs --max-uses 1 --rulings rulings | cmp - out
