@@ -49,8 +49,17 @@ data CannotSave { reason: Text }
 // This is 5 to 20 seconds' work. Counting steps, and not time, gives one report on any machine.
 const search_steps = 500_000_000
 
-// The survey changes no file but the rulings.
-claim never uses files except [files.read, save_rulings]
+// There's one way to change a file. It's taken once at most, and never for one in the portfolio.
+claim never uses files except [files.read, Snapshot.replace_if_unchanged, io.sync_parent]
+claim never uses Snapshot.replace_if_unchanged except [run]
+
+claim before Snapshot.replace_if_unchanged(_, path, _) {
+  not Snapshot.replace_if_unchanged called
+    and last Scan.includes(scan, file) returned false
+    and file == path
+    and last survey.scan_portfolio returned scanned
+    and identical(scanned, scan)
+}
 
 fn run(options: Options) -> Outcome {
   // The survey gets the coordinator's portfolio, list and limit, and just the blanks supplied.
@@ -102,11 +111,63 @@ fn run(options: Options) -> Outcome {
     last io.read_text(path) returned whole
       and options.rulings is some(file)
       and path == file.path()
-      and whole == text
+      and (whole == text or (last signing.with_lines returned extended and extended == text))
       and max_uses == options.max_uses
       and last requirements.parse returned parsed
       and parsed == listed
   }
+
+  // Rule 12: only the file of rulings is saved, only if it's as it was read, and with all of that.
+  claim before Snapshot.replace_if_unchanged(seen, path, saved) {
+    options.rulings is some(file)
+      and path == file.path()
+      and last io.read_text(from) returned whole
+      and from == path
+      and seen.bytes is some(was)
+      and was == whole.bytes
+      and saved.starts_with(was)
+  }
+
+  // Rule 13: the lines are for the named skills' counted pieces, in the survey that was just made.
+  claim if options.sign.is_empty() { signing.with_lines never called }
+  claim before signing.counted(found, allocated, skills) {
+    last signing.find_skills(names, listed) returned named
+      and names == options.sign
+      and named == skills
+      and last requirements.parse returned parsed
+      and parsed == listed
+      and last survey.survey returned surveyed
+      and identical(surveyed, found)
+      and last allocation.allocate(posed, max_steps) returned answer
+      and identical(posed, found.problem)
+      and (max_steps is none) == options.exhaustive
+      and answer == allocated
+  }
+
+  claim before signing.with_lines(text, found, sign_offs) {
+    last signing.counted(surveyed, _, _) returned counted
+      and identical(surveyed, found)
+      and counted == sign_offs
+      and last io.read_text returned whole
+      and whole == text
+  }
+
+  // Rule 14: what's saved is that text, and a survey has accepted it.
+  claim before Snapshot.replace_if_unchanged(_, _, saved) {
+    last signing.with_lines returned extended
+      and extended.bytes == saved
+      and last rulings.parse(text, _, _) returned parsed
+      and text == extended
+      and last survey.survey(_, _, _, _, ruled) returned _
+      and identical(ruled, some(parsed))
+  }
+
+  // New lines are saved before they're reported, and nothing is refused once they have been.
+  claim before report.report(_, _) {
+    if signing.with_lines called { replace_text returned _ }
+  }
+
+  claim if replace_text returned _ { succeeds and result != :no_survey }
 
   // The report gets that survey, and the allocation of its pieces, which had no limit on the search
   // if it's exhaustive.
@@ -156,6 +217,7 @@ fn run(options: Options) -> Outcome {
   // last, so that a refusal leaves the file as it was.
   sign_offs = signing.counted(found, allocated, skills_to_sign)
   if not sign_offs.is_empty() {
+    prove skills_to_sign.has(sign_offs[0].skill)
     extended = signing.with_lines(written, found, sign_offs)
     found = {
       with_sign_offs = rulings.parse(extended, required, options.max_uses)

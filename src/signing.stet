@@ -20,6 +20,16 @@ pub fn Obstacle.message(self) -> Text {
 
 // Returns the positions of the named skills, each once and in the report's order.
 pub fn find_skills(names: [Text], requirements: [Requirement]) -> List<Size> {
+  claim fails == any name in names {
+    every listed in requirements { listed.skill != name }
+  }
+
+  claim if succeeds {
+    every skill: Size {
+      result.has(skill) == (skill < requirements.size and names.has(requirements[skill].skill))
+    }
+  }
+
   for name in names {
     if not requirements.any(requirement => requirement.skill == name) {
       fail CannotSign { skill: name, why: :unlisted }
@@ -32,6 +42,32 @@ pub fn find_skills(names: [Text], requirements: [Requirement]) -> List<Size> {
 
 // Returns a sign-off for each row that the report would call "counted" under these skills.
 pub fn counted(found: Survey, allocated: Allocation, skills: [Size]) -> List<SignOff> {
+  // Rule 13, and no counted piece is left out.
+  claim if succeeds {
+    every sign_off in result {
+      skills.has(sign_off.skill) and is_counted(found, allocated, sign_off.skill, sign_off.piece)
+    }
+  }
+
+  claim if succeeds {
+    every skill in skills {
+      every item in found.skills[skill].items {
+        if item.status is :piece(piece) and is_counted(found, allocated, skill, piece) {
+          result.has(SignOff { skill, piece })
+        }
+      }
+    }
+  }
+
+  // It refuses just when one of the skills is short.
+  claim if succeeds {
+    every skill in skills { not is_short(found, allocated, skill) }
+  }
+
+  claim if fails {
+    any skill in skills { is_short(found, allocated, skill) }
+  }
+
   var sign_offs = Set<SignOff>()
   for skill in skills {
     lack = found.problem.needs[skill] - allocated.given[skill]
@@ -52,6 +88,8 @@ pub fn counted(found: Survey, allocated: Allocation, skills: [Size]) -> List<Sig
 
 // Returns the file of rulings with a line added for each sign-off.
 pub fn with_lines(written: Str, found: Survey, sign_offs: [SignOff]) -> Text {
+  claim result.starts_with(written)
+
   fingerprints = found.fingerprints else panic("--sign needs --rulings")
   line_end = if written.is_empty() or written.ends_with("\n") { "" } else { "\n" }
   lines = sign_offs.map(sign_off => {
@@ -67,4 +105,16 @@ pub fn blame(invalid: InvalidRuling, text: Str, found: Survey, sign_offs: [SignO
   first_line_number = text.lines().size - sign_offs.size + 1
   sign_off = sign_offs[invalid.line_number - first_line_number]
   CannotSign { skill: found.skills[sign_off.skill].name, why: :refused(invalid.mistake) }
+}
+
+// The rest of this file has the terms that the claims use. None of it is run.
+
+spec fn is_counted(found: Survey, allocated: Allocation, skill: Size, piece: Size) -> Bool {
+  allocated.served.get(piece) is some(served)
+    and served.has(skill)
+    and not found.problem.is_signed(piece, skill)
+}
+
+spec fn is_short(found: Survey, allocated: Allocation, skill: Size) -> Bool {
+  (allocated.given.get(skill) else 0) < (found.problem.needs.get(skill) else 0)
 }
