@@ -45,9 +45,10 @@ Welding: 1 of 2, short by 1
 | `--blank PATH` | A blank form, or a folder of them. Can be repeated. Each has to supply at least one form, or there is no survey. |
 | `--linked FOLDER` | A folder outside the portfolio that its links may lead into. Can be repeated. Other links out of it are reported and not followed. |
 | `--rulings FILE` | What the coordinator has rejected or signed off. See [Rulings](#rulings). |
+| `--sign SKILL` | Sign off the pieces that count for this skill. Can be repeated, and needs `--rulings`. See [Signing off a skill](#signing-off-a-skill). |
 | `--exhaustive` | Never cut short the search for the most skills to complete. |
 
-It exits with 0 if every skill has enough, 1 for a shortfall, 2 if it couldn't survey, and 3 if the report couldn't be written.
+It exits with 0 if every skill has enough, 1 for a shortfall, 2 if it couldn't survey or sign, and 3 if the report couldn't be written.
 
 Files with the same # number have the same contents. In a competing group, the size of the shortfall is fixed, but which member goes short can be a choice.
 
@@ -136,6 +137,41 @@ The survey exits with 2, and gives the file, the line and the reason, at the fir
 
 It also refuses a file of rulings that can't be read, and a ruling that fits two different pieces.
 
+## Signing off a skill
+
+`--sign` writes the `sign` lines for you. To carry on, the apprentice files a second welding job, and you sign off Welding:
+
+```sh
+echo 'Job: rail' > portfolio/Welding/rail.txt
+./evidence portfolio --needs needs.txt --max-uses 1 --blank form.txt --rulings rulings.txt --sign Welding
+```
+```text
+...
+Welding: 2 of 2, enough
+  elsewhere    #1  Welding/boiler.txt (serves Brazing) [679fab4fba0898be]
+  signed       #3  Welding/gate.txt [db793126d9c0d6ad]
+  rejected         Welding/gate2.txt [5f3999c5601d4d87]
+  blank form       Welding/next.txt
+  signed       #4  Welding/rail.txt [04c4ad7223bee4b7]
+```
+
+rulings.txt now ends with a line for each piece that counted, in the order of the rows:
+
+```text
+sign db793126d9c0d6ad Welding
+sign 04c4ad7223bee4b7 Welding
+```
+
+The report and the exit code are those that the next survey would give. Signing one skill can change which pieces count for the others, so go by the latest report. With nothing to add, the file isn't touched. If only the report can't be written, the lines stay.
+
+It exits with 2, with no report and the file as it was, if:
+- A named skill isn't listed, or is short.
+- The file would be refused with its new lines. For example, a sign-off for a file that has since been reworked still takes one of its skill's places, so delete that line first.
+- The lines can't be added. That includes when the file has changed since it was read, as when another run signed first, so run it again.
+- The file is in the portfolio, is reached by a link from a skill's folder, or is among the `--blank` forms. The survey never changes those, so keep the rulings elsewhere.
+
+To add all of the lines or none, it replaces the file with a longer copy. So you need to be able to write to its folder too, and another hard link to it keeps the old contents. Don't edit the file during `--sign`, since a change in the instant before it's replaced would be lost. If the disk fails just after that, the lines stay, with a warning that a power cut could undo them. If it can't even be read by then, the exit code is 2, so look at the file.
+
 ## How sure it is
 
 **Proved:**
@@ -143,10 +179,11 @@ It also refuses a file of rulings that can't be read, and a ruling that fits two
 - A piece is signed for just the skills that have it as evidence and that its fingerprint is signed for. Reading the rulings, and looking a fingerprint up in them, are only tested.
 - The allocation works from just those pieces, each under just the skills whose folders have it and that it isn't rejected for. No piece is made up.
 - Each `--blank` is checked on every run, and there is no survey unless it gave at least one form. Finding the forms is only tested.
-- The survey gets the blanks that were read from every `--blank`, and no others, and the reuse limit, needs and rulings that were read. It scans each skill's own folder in the portfolio that was named. The report gets that survey and its allocation.
+- The survey gets the blanks that were read from every `--blank`, and no others, and the reuse limit, needs and rulings that were read, with any lines that `--sign` adds. It scans each skill's own folder in the portfolio that was named. The report gets that survey and its allocation.
 - Each shortfall's section has a row for everything that was noted as unreadable in any of its members' folders.
 - With `--exhaustive`, the search never reports that it was cut short.
-- The program makes no call that changes a file.
+- Without `--sign`, the program makes no call that changes a file. With it, it saves only the file of rulings, once at most, and on condition that the file is still as it was read. What it saves starts with all that was read.
+- `--sign` picks just the pieces that count for the named skills and aren't signed for them yet, and stops if one of those skills is short. Writing them as lines, and their order, are only tested.
 
 These start from what the walk listed and the hashes that were read, and stop before the report's rows are joined and printed. They take equal hashes to mean equal contents.
 
@@ -159,10 +196,15 @@ These start from what the walk listed and the hashes that were read, and stop be
 - All of a group's members compete. However it's split in two, the parts' shortfalls add up to less than the group's.
 - The number of places that could be filled without the sign-offs is exact. When it's shown is only tested.
 
+`--sign` also surveys with the new file of rulings on every run, and is proved to save it only once that survey has accepted it.
+
 **Only tested:**
 - That the allocation passes that check, and completes the most skills possible, against exhaustive models.
 - Reading the command line, the list of needs and the rulings. Which line of generated rulings is refused is compared with a model.
 - Which rulings match nothing, and that one that fits two pieces is refused. That's tried on two real texts that have the same fingerprint.
+- That `--sign` gives the file, report and exit code that copying the rows by hand and surveying again would, for generated portfolios and rulings.
+- That it adds all of its lines or none. The tests try a kill, a power cut, a failed call, a second run and an edit by hand at each file operation.
+- Telling whether the file of rulings is part of the portfolio, or among the blank forms.
 - Finding and hashing files and blank forms, following links, and noting what can't be read. The tests fail each disk call in turn, change a file or a blank form before each file operation, and make generated edits to a file between its listing and its reading. A script follows the advice that's given for links that lead outside. Denied permissions are tested on a simulated disk only.
 - Telling clutter by its name, and that adding it to a generated portfolio changes nothing in the report but its own rows.
 - The report's wording, numbers and fingerprints, and which pieces it calls contested. Generated portfolios' shortfalls and rows are compared with a model, with and without rulings.
