@@ -174,29 +174,28 @@ To add all of the lines or none, it replaces the file with a longer copy. So you
 
 ## How sure it is
 
+The proofs start from the files that were found and hashed, and from the needs and rulings as they were read. They take equal hashes to mean equal contents. They stop before anything is printed, and don't cover looking a fingerprint up in the rulings. So finding, reading, looking up and printing are only tested.
+
 **Proved:**
-- Among the files that were found and read, one that has a blank form's SHA-256 is marked as a blank form. Any other is marked as rejected if its fingerprint is rejected for that skill, whatever its name, and otherwise it's a piece. Two are the same piece exactly when they have the same SHA-256.
-- A piece is signed for just the skills that have it as evidence and that its fingerprint is signed for. Reading the rulings, and looking a fingerprint up in them, are only tested.
-- The allocation works from just those pieces, each under just the skills whose folders have it and that it isn't rejected for. No piece is made up.
-- Each `--blank` is checked on every run, and there is no survey unless it gave at least one form. Finding the forms is only tested.
-- The survey gets the blanks that were read from every `--blank`, and no others, and the reuse limit, needs and rulings that were read, with any lines that `--sign` adds. It scans each skill's own folder in the portfolio that was named. The report gets that survey and its allocation.
-- Each shortfall's section has a row for everything that was noted as unreadable in any of its members' folders.
-- With `--exhaustive`, the search never reports that it was cut short.
-- Without `--sign`, the program makes no call that changes a file. With it, it saves only the file of rulings, once at most, and on condition that the file is still as it was read. What it saves starts with all that was read.
-- `--sign` picks just the pieces that count for the named skills and aren't signed for them yet, and stops if one of those skills is short. Writing them as lines, and their order, are only tested.
+- A file with a blank form's contents never counts, whatever it's called. Nor does a file whose fingerprint is rejected for that skill. Every other file that was read is a piece.
+- Two files are the same piece exactly when they have the same contents.
+- A piece is offered to just the skills whose own folders have it and that it isn't rejected for. No piece is made up.
+- Among those skills, it's signed for just the ones that the rulings sign it for.
+- The survey uses the portfolio, needs, reuse limit, rulings and blank forms that you gave, with any lines that `--sign` adds. The report is made from that survey.
+- Whatever was noted as unreadable in a group's folders is listed beside its shortfall.
+- With `--exhaustive`, the search is never marked as cut short. That it completes the most skills possible is only tested.
+- Without `--sign`, no file is changed. With it, only the file of rulings is, once at most, and what's saved starts with all that was read. The save first checks that the file is still as it was read, though an edit just after that check is lost.
+- `--sign` picks just the named skills' pieces that count and aren't signed yet, and saves nothing if one of those skills is short. That each picked piece then gets its line in the file, with the right fingerprint and skill, is only tested. So is exiting with 2 for a short skill.
+- Two rules hold because the program checks them each time: `--sign` saves only rulings that a survey has just accepted, and there is no survey unless each `--blank` gave a form.
 
-These start from what the walk listed and the hashes that were read, and stop before the report's rows are joined and printed. They take equal hashes to mean equal contents.
-
-**Checked on every run,** by a check that's proved to imply these for the pieces that were found. The program stops rather than report an allocation that fails it.
-- Each signed piece serves its skill. Below, "no allocation" means none that keeps the rulings.
+**Checked on every run:** the program checks its allocation, and stops rather than report one that fails. Passing that check is proved to mean all of the following, where "no allocation" means none that keeps the rulings.
+- Each signed piece serves its skill.
 - No piece exceeds the reuse limit, serves a skill twice, or serves one that it wasn't filed under.
 - The verdict is a shortfall exactly when no allocation could fill every requirement.
 - No allocation fills more places, even if the search was cut short.
 - Every short skill is in a group, and no skill is in two. Each group has less than it needs, and no allocation would give it more.
 - All of a group's members compete. However it's split in two, the parts' shortfalls add up to less than the group's.
 - The number of places that could be filled without the sign-offs is exact. When it's shown is only tested.
-
-`--sign` also surveys with the new file of rulings on every run, and is proved to save it only once that survey has accepted it.
 
 **Only tested:**
 - That the allocation passes that check, and completes the most skills possible, against exhaustive models.
