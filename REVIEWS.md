@@ -23,3 +23,46 @@ Each was seen, and each could hurt a user. None is counted as a bug, since READM
 6. **Should `--sign` refuse a file of rulings that has another hard link?** Signing A by one name and B by the other left two files with one line each, and no warning.
 
 Two gaps that you've settled behave as README.md says: a prepared twin of a signed file stays signed, and a copy of a form that's in a hidden folder counts.
+
+## 2027-01-09, at 45983e6
+
+**Two bugs found.** This review looked where the last one didn't. Besides the cases below, these were tried on the built program:
+- 5,000 drawn layouts against a separate model, with the portfolio, forms, `--linked` folders, needs and rulings inside each other, linked to each other, and named through links.
+- 4,000 drawn portfolios of up to 14 skills. The number completed was always the most possible, also after `--sign`. Some 700 of 20 to 300 skills were timed.
+- Options in other orders and spellings, paths with `/./` and `..`, lists from pipes, lists that aren't UTF-8, and names that try to forge a line on standard error.
+- Signals during `--sign`, a low limit on open files, a leased file, constant renames elsewhere, and a slow output that doesn't block.
+- `--sign` on rulings that are locked, or have another owner, an ACL, attributes or a 255-byte name.
+
+### Bugs
+
+1. **A link from a folder of forms into the portfolio turns real evidence into a blank form.**
+   ```sh
+   mkdir -p p/A forms
+   echo 'A: 1' > needs
+   echo 'Job:' > forms/job
+   echo 'Job: gate' > p/A/gate
+   ln -s ../p/A/gate forms/example
+   evidence p --needs needs --max-uses 1 --blank forms
+   ```
+   - **Right answer:** exit 2, naming forms/example. NOTES.md says that a link out of a folder of forms needs a `--blank` for its target, and that's what happens if this one leads to an unrelated folder.
+   - **What it did:** it printed "A: 0 of 1, short by 1" and `blank form  A/gate`, and exited with 1. Nothing mentions the link, and standard error is empty. A link to `../p` discounts the whole portfolio.
+   - If the forms are inside the portfolio or a `--linked` folder, a link from them into a `--linked` folder is followed too.
+2. **Skills that share one folder defeat the search at 30 skills, and `--exhaustive` then takes many minutes.** Here each of 38 skills needs 3, and has one piece of its own and a link to the same 19 jobs:
+   ```sh
+   mkdir -p p/jobs
+   for j in $(seq 19); do echo "job $j" > p/jobs/$j; done
+   for s in $(seq 38); do
+     mkdir p/s$s; echo "own $s" > p/s$s/own; ln -s ../jobs p/s$s/jobs; echo "s$s: 3"
+   done > needs
+   evidence p --needs needs --max-uses 1 --exhaustive
+   ```
+   - **Right answer:** "9 of 38", within seconds, since each skill takes two of the 19 jobs. It's 57 small files, linked as SPEC.md says apprentices do. README.md allows for hard cases, but says that the search is usually instant for 50 skills, and may stop with "many more".
+   - **What it did:** there was no report when I stopped it after 9 minutes, and the same for 42 and 50 skills. 30 skills with 15 jobs took 7 s, and 34 with 17 took 68 s.
+   - Without `--exhaustive`, the report for 30 skills already says that the search was cut short, and advises that option. That can cost a skill. Of 43 drawn portfolios of this shape, with 40 or 50 skills and mixed needs, 30 were cut short, and 12 of those completed one skill fewer than was possible. Whether there's a shortfall isn't affected.
+
+### For the owner to decide
+
+These follow the six above.
+
+7. **Should signing one skill be able to make another short?** README.md only says that it can change which pieces count. With no reuse, A and G need 1, and B to F need 2. A has pieces 0 and 6, B 0 and 8, C 2, 3 and 8, D 2 and 7, E 1 and 4, F 3 and 5, and G 4 and 6. The report says that C, D and E have enough. After `--sign D`, B and F do in place of C and E, so `--sign C` is refused. Signing them in one run works. It happened in 1 of the 4,000 drawn portfolios.
+8. **Should a comment in the needs be able to drop a requirement?** With `#2 Safety: 3` and no such folder, the exit code is 0 and the report never mentions that skill. `B: 3 # was: 0` also passes, as a skill called "B: 3 # was" that needs nothing.
