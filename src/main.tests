@@ -9,6 +9,7 @@ import server/scenarios {
 import ./problem { Problem }
 
 const usual = "p --needs needs --blank form --max-uses"
+const download_mark = "[ZoneTransfer]\r\nZoneId=3\r\n"
 
 fn with_files(files: [(Str, Str)], scene: fn()) {
   scenarios.run(main, autostart: false, files: files.map(x => (x.0, x.1.bytes)), scene)
@@ -105,6 +106,70 @@ test "a backup and a thumbnail cache don't complete a skill" with scenarios {
   with_files(files, () => {
     expect run_command("p --needs needs --max-uses 1")
       == CommandResult { exit_code: 1, stdout: "{expected}\n" }
+  })
+}
+
+test "a download's mark and a shortcut don't complete a skill" with scenarios {
+  files = [
+    ("needs", "Welding: 3\n"),
+    ("p/Welding/gate.txt", "Job: gate\n"),
+    ("p/Welding/gate.txt:Zone.Identifier", download_mark),
+    ("p/Welding/gate.txt - Shortcut.lnk", "L shortcut to gate.txt\n"),
+  ]
+
+  expected = """
+    Skills with enough evidence: 0 of 1
+    Required places filled: 1 of 3
+    Separate pieces: 1, each usable for 1 skill
+    Blank forms supplied: 0
+
+    Shortfall of 2: Welding
+      It needs 3, and its evidence can supply 1.
+
+    Welding: 1 of 3, short by 2
+      counted      #1  Welding/gate.txt
+      ignored          Welding/gate.txt - Shortcut.lnk (clutter)
+      ignored          Welding/gate.txt:Zone.Identifier (clutter)
+    """
+
+  with_files(files, () => {
+    expect run_command("p --needs needs --max-uses 1")
+      == CommandResult { exit_code: 1, stdout: "{expected}\n" }
+  })
+}
+
+test "only the end of a name makes it a shortcut or a mark, and a form may have such a name"
+    with scenarios {
+  files = [
+    ("needs", "Welding: 3\n"),
+    ("forms/job.txt", "Job:\n"),
+    ("forms/site.lnk", "Site:\n"),
+    ("p/Welding/a.lnk.txt", "Job: gate\n"),
+    ("p/Welding/b-lnk", "Job: rail\n"),
+    ("p/Welding/c.txt", "Site:\n"),
+    ("p/Welding/d.txt", "Job: tank\n"),
+    ("p/Welding/may/d.LNK", "Job: tank\n"),
+    ("p/Welding/may/e.jpgzone.IDENTIFIER", download_mark),
+  ]
+
+  expected = """
+    Skills with enough evidence: 1 of 1
+    Required places filled: 3 of 3
+    Separate pieces: 3, each usable for 1 skill
+    Blank forms supplied: 2
+
+    Welding: 3 of 3, enough
+      counted      #1  Welding/a.lnk.txt
+      counted      #2  Welding/b-lnk
+      blank form       Welding/c.txt
+      counted      #3  Welding/d.txt
+      ignored          Welding/may/d.LNK (clutter)
+      ignored          Welding/may/e.jpgzone.IDENTIFIER (clutter)
+    """
+
+  with_files(files, () => {
+    expect run_command("p --needs needs --max-uses 1 --blank forms")
+      == CommandResult { exit_code: 0, stdout: "{expected}\n" }
   })
 }
 
@@ -252,6 +317,16 @@ test "a --blank folder with only what Windows leaves behind is refused" with sce
   with_report_and_form(() => {
     write_file("forms/Desktop.ini", "[.ShellClassInfo]\n")
     write_file("forms/2026/Thumbs.db", "thumbnails\n")
+    expect run_command("p --needs needs --max-uses 1 --blank forms") == no_forms("forms")
+  })
+}
+
+test "a --blank folder with only a shortcut to the forms and a download's mark is refused"
+    with scenarios {
+  with_report_and_form(() => {
+    write_file("forms/Shared forms.lnk", "L shortcut to the forms\n")
+    write_file("forms/desktop.ini", "[.ShellClassInfo]\n")
+    write_file("forms/old/job.txt:Zone.Identifier", download_mark)
     expect run_command("p --needs needs --max-uses 1 --blank forms") == no_forms("forms")
   })
 }
