@@ -509,6 +509,11 @@ table Held          | below: Str            | is_form: Bool | suffices: Bool {
   settings          | "desktop.INI"         | true          | false
   like_settings     | "my desktop.ini"      | true          | true
   in_settings       | "old/desktop.ini/job" | true          | true
+  shortcut          | "2026/job.Lnk"        | true          | false
+  like_shortcut     | "job.lnk.txt"         | true          | true
+  in_shortcut       | "old.lnk/job"         | true          | true
+  mark              | "job:ZONE.identifier" | true          | false
+  like_mark         | "Zone.Identifier job" | true          | true
   in_backups        | "old~/job"            | true          | true
   hidden            | ".job"                | false         | false
   nested_hidden     | "2026/.job"           | false         | false
@@ -519,6 +524,15 @@ table Held          | below: Str            | is_form: Bool | suffices: Bool {
 test "each --blank folder has all its forms discounted, or has no real one and is refused" (
   folders: [List<Held>; 2],
 ) with scenarios {
+  check_blank_folders(folders)
+}
+
+// A drawn folder seldom has just one thing in it.
+test "each thing that a --blank folder may hold is enough by itself, or isn't" with scenarios {
+  check_blank_folders([[:plain], [each(Held.all)]])
+}
+
+fn check_blank_folders(folders: [List<Held>; 2]) {
   with_files([("needs", "a: 1")], () => {
     main_host().edit_disk(disk => {
       for name in ["p/a", "0", "1"] { disk.folders[name] = true }

@@ -367,14 +367,23 @@ type Clutter =
 
 fn pick<T: Copy>(edit rng: random.Rng, choices: [T]) -> T { choices[rng.below(choices.size)] }
 
-fn clutter_name(edit rng: random.Rng) -> Text {
-  stem = pick(edit rng, ["", "gate.txt", "week 1", "~", "$", "é"])
-  var listed = ""
-  for byte in pick(edit rng, ["thumbs.db", "ehthumbs.db", "desktop.ini"]).bytes {
-    listed.push_char(Char(pick(edit rng, [byte, byte.upper_ascii()])))
+fn in_mixed_case(edit rng: random.Rng, name: Str) -> Text {
+  var mixed = ""
+  for byte in name.bytes {
+    mixed.push_char(Char(pick(edit rng, [byte, byte.upper_ascii()])))
   }
 
-  pick(edit rng, [listed, "~${stem}", "{stem}~"])
+  mixed
+}
+
+fn clutter_name(edit rng: random.Rng) -> Text {
+  stem = pick(edit rng, ["", "gate.txt", "gate.txt:", "week 1", "~", "$", "é"])
+  listed = in_mixed_case(edit rng, pick(edit rng, ["thumbs.db", "ehthumbs.db", "desktop.ini"]))
+  mark = in_mixed_case(edit rng, "zone.identifier")
+  shortcut = in_mixed_case(edit rng, ".lnk")
+
+  // With nothing before its dot, a shortcut would be hidden.
+  pick(edit rng, [listed, "~${stem}", "{stem}~", "{stem}{mark}", "to {stem}{shortcut}"])
 }
 
 fn Clutter.write(self, name: Str, content: Content, skill: Skill) {

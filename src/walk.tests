@@ -32,6 +32,12 @@ test "a name that's nearly clutter is listed as a file" {
   expect listing("a") == [("a/{name}", none)]
 }
 
+test "a name that's nearly a shortcut or a download's mark is listed as a file" {
+  name = each("lnk", "a.lnk ", "a.ln\u{212a}", "a.link", "zone identifier", "zone.identifiers")
+  add_files(["a/{name}"])
+  expect listing("a") == [("a/{name}", none)]
+}
+
 test "a link with an ordinary name is followed, even to clutter" {
   add_files(["a/1~", "a/old~/2", "a/old~/2~"])
   file_details.make_symlink("1~", "top/a/1")
