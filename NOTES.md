@@ -12,7 +12,7 @@
 6. Whatever couldn't be read is named beside the shortfall that it might explain.
 7. The survey never changes the portfolio.
 8. Adding clutter to a skill's folder changes nothing in the report but its own rows, and never the exit code. There are two exceptions: it can mend a broken link with an ordinary name, and in a `--blank` folder it's one more form, even if that folder is inside a skill's.
-9. Every `--blank` supplies at least one form, or there is no survey. A folder has to supply one that isn't called Thumbs.db, ehthumbs.db or desktop.ini.
+9. Every `--blank` supplies at least one form, or there is no survey. A folder has to supply one that isn't one of Windows's files: Thumbs.db, ehthumbs.db, desktop.ini, or a name that ends with `Zone.Identifier` or `.lnk`.
 10. Rejected contents never count where they're rejected, under any name.
 11. A signed piece serves its skill while it's evidence there, whatever else is filed, and never exceeds the reuse limit.
 12. `--sign` adds all of its lines or none, and never loses or alters a ruling.

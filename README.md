@@ -54,14 +54,16 @@ Files with the same # number have the same contents. In a competing group, the s
 
 Survey a portfolio while nobody is editing it, since a half-made copy can count as a separate piece.
 
-A file is an untouched blank form only if it has exactly a supplied form's bytes. A blank form that's saved again with different bytes counts as evidence. Hidden files in a `--blank` folder aren't blank forms, and nor are empty ones or those in a hidden folder, so give a hidden form its own `--blank`. If any `--blank` folder has no form at any depth, as when a shared drive isn't mounted, the survey says "no blank forms" and exits with 2. So it does if all of a folder's forms are called Thumbs.db, ehthumbs.db or desktop.ini, in any mix of capitals. Beside other forms, those are still forms.
+A file is an untouched blank form only if it has exactly a supplied form's bytes. A blank form that's saved again with different bytes counts as evidence. Hidden files in a `--blank` folder aren't blank forms, and nor are empty ones or those in a hidden folder, so give a hidden form its own `--blank`. If any `--blank` folder has no form at any depth, as when a shared drive isn't mounted, the survey says "no blank forms" and exits with 2. So it does if all of a folder's forms have the names of Windows's files, which are listed below. Beside other forms, those are still forms.
 
 Hidden names, which start with a dot, aren't evidence, and nor is clutter. Below a skill's folder, at any depth, a name is clutter if:
-- it is Thumbs.db, ehthumbs.db or desktop.ini, in any mix of ASCII capitals and small letters, or
+- it's one of Windows's files: it is Thumbs.db, ehthumbs.db or desktop.ini, or ends with `Zone.Identifier` or `.lnk`, in any mix of ASCII capitals and small letters, or
 - it starts with `~$`, or
 - it ends with `~`.
 
 Whether it's a file, a link or a folder, clutter isn't read or followed, and is never listed beside a shortfall. It has one row under its skill, such as `ignored  Welding/Thumbs.db (clutter)`, which says "hidden" instead if the name is both. Only the name in the skill's folder decides. The same contents under an ordinary name are a piece, filed under just the skills that have such a name for it, and a link with an ordinary name is followed, whatever its target is called. The rule doesn't apply to a skill's own name, to anything else at the portfolio's top, or to what `--blank` names or holds, so a form called job.txt~ is still a blank form.
+
+Windows shortcuts (`.lnk`) aren't followed, in a skill's folder or among the forms. To file a piece under another skill, copy it or make a symbolic or hard link.
 
 Finding the most skills that can be completed together is NP-hard. It's usually instant for 50 skills. With many more in one competing group, the search may stop after 5 to 20 seconds, and the report then says so. That never affects whether there's a shortfall, its size or the groups.
 

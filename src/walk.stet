@@ -144,5 +144,8 @@ fn is_clutter(name: Str) -> Bool {
 
 // Windows may put these in any folder, even one that has nothing else in it.
 pub fn is_made_by_windows(name: Str) -> Bool {
-  name.lower_ascii() is "thumbs.db" | "ehthumbs.db" | "desktop.ini"
+  lower = name.lower_ascii()
+  lower is "thumbs.db" | "ehthumbs.db" | "desktop.ini"
+    or lower.ends_with("zone.identifier")  // the mark on a download
+    or lower.ends_with(".lnk")             // a shortcut
 }
