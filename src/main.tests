@@ -1,5 +1,6 @@
 // These tests run the real main on a simulated machine.
 import codec
+import file_details
 import random
 import sha256
 import sim
@@ -354,6 +355,29 @@ test "a folder is accepted even if another --blank gave all of its forms" with s
     expect run_command("p --needs needs --max-uses 1 --blank job.txt --blank forms")
       == short_by_one_blank(supplied: 1)
   })
+}
+
+test "a link from the forms into the portfolio is refused" with scenarios {
+  with_files([("needs", "A: 1\n"), ("forms/job", "Job:\n"), ("p/A/gate", "Job: gate\n")], () => {
+    target = each("../p/A/gate", "../p")
+    make_link(target, "forms/example")
+    expect run_command("p --needs needs --max-uses 1 --blank forms")
+      == needs_blank("forms/example", target)
+  })
+}
+
+fn make_link(target: Str, at: Str) {
+  main_host().edit_disk(disk => {
+    with Fs, Disk, FileInfo, FileControl = edit disk {
+      file_details.make_symlink(system.any_path(target), system.any_path(at))
+    }
+  })
+}
+
+fn needs_blank(link: Str, target: Str) -> CommandResult {
+  refusal(
+    "can't read the blank form {link} (a link to {target}, which is private or needs --blank)"
+  )
 }
 
 test "every --blank is discounted, in whatever order they're given" with scenarios {

@@ -102,6 +102,14 @@ survey 2 p --blank forms --max-uses 1
 grep -qF 'forms/task (a link to ../templates/task, which is private or needs --blank)' err
 rm forms/task
 
+# So does one into the portfolio, which would otherwise discount real evidence.
+for target in ../p/a/report ../p; do
+  ln -s "$target" forms/example
+  survey 2 p --blank forms --max-uses 1
+  grep -qF "forms/example (a link to $target, which is private or needs --blank)" err
+  rm forms/example
+done
+
 # A folder with no forms stops the survey, though another has some.
 mkdir 'shared drive'
 survey 2 p --blank forms --blank 'shared drive' --max-uses 1
