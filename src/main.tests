@@ -578,6 +578,78 @@ fn check_blank_folders(folders: [List<Held>; 2]) {
   })
 }
 
+fn pick<T: Copy>(edit rng: random.Rng, choices: [T]) -> T { choices[rng.below(choices.size)] }
+
+// These two work on names that have no links in them.
+fn is_at_or_below(name: Str, top: Str) -> Bool { name == top or name.starts_with("{top}/") }
+fn target_from(link: Str, to: Str) -> Text { "../".repeat(link.count("/")) + to }
+
+// A symbolic link, what's written in it, the other links that it goes by, and where it ends.
+data Link { name: Text, target: Text, by: List<Text>, end: Text }
+
+// Makes a link to one of `ends`, or to a link that was made before.
+fn draw_link(edit rng: random.Rng, name: Str, ends: [Text], earlier: [Link]) -> Link {
+  end = pick(edit rng, ends)
+  link = if earlier.get(rng.below(earlier.size + 4)) is some(next) {
+    Link { name, target: target_from(name, next.name), by: [next.name] + next.by, end: next.end }
+  } else {
+    Link { name, target: target_from(name, end), by: [], end }
+  }
+
+  make_link(link.target, name)
+  link
+}
+
+test "wherever the forms are kept and their links lead, only what a --blank has is a form" (
+  seed: u32,
+) with scenarios {
+  with_files([("needs", "copies: 1")], () => {
+    folders: List<Text> = [
+      "forms", "forms/old", "forms2", "p/forms", "p/a", "p/a/forms", "camera", "camera/forms",
+    ]
+    var ends: List<Text> = ["p"]
+    for at, folder in folders {
+      for name in ["{folder}/job", "p/copies/{at}"] { write_file(name, folder) }
+      write_file("{folder}/bare/empty", "")
+      ends += [folder, "{folder}/job", "{folder}/bare", "{folder}/bare/empty"]
+    }
+
+    var rng = random.new(Int(seed)), blanks = List<Text>(), links = List<Link>()
+    for _ in 0..=rng.below(3) {
+      blanks.push(pick(edit rng, folders) + pick(edit rng, ["", "", "/job"]))
+    }
+
+    supplied = ends.filter(end => blanks.any(blank => is_at_or_below(end, blank)))
+    for at in 0..=rng.below(4) {
+      name = "{pick(edit rng, folders)}/link-{at}"
+      links.push(draw_link(edit rng, name, if rng.below(2) == 0 { ends } else { supplied }, links))
+    }
+
+    options = blanks.map(blank => " --blank {blank}").join("")
+    result = run_command("p --needs needs --max-uses 1 --linked camera" + options)
+    in_forms = links.filter(link => blanks.any(blank => is_at_or_below(link.name, blank)))
+    if result.exit_code == 2 {
+      // It names a link that leads out, which may be to a --linked folder's link that leads back.
+      // The link may have been reached through another, so only its own name is certain.
+      expect result.stdout == "" and in_forms.any(link => {
+        own_name = link.name.last_bytes(7)
+        (not supplied.has(link.end) or link.by.any(name => is_at_or_below(name, "camera")))
+          and result.stderr.ends_with(
+            "{own_name} (a link to {link.target}, which is private or needs --blank)\n"
+          )
+      })
+
+      return
+    }
+
+    expect result.exit_code is 0 | 1 and in_forms.all(link => supplied.has(link.end))
+    for at, folder in folders {
+      is_form = result.stdout.contains("blank form       copies/{at}\n")
+      expect is_form == supplied.has("{folder}/job")
+    }
+  })
+}
+
 test "a copy that's emptied or overwritten at any point isn't another piece" with scenarios {
   // These take several reads to get through, so a read can see part of each.
   first = "x".repeat(300_000)
