@@ -11,13 +11,14 @@
 5. A group that's said to compete really has too little evidence, and all of its members do compete. Every short skill is in exactly one.
 6. Whatever couldn't be read is named beside the shortfall that it might explain.
 7. The survey never changes the portfolio.
-8. Adding clutter to a skill's folder changes nothing in the report but its own rows, and never the exit code. There are two exceptions: it can mend a broken link with an ordinary name, and in a `--blank` folder it's one more form, even if that folder is inside a skill's.
+8. Adding clutter to a skill's folder changes nothing in the report but its own rows, and never the exit code. There are two exceptions: it can mend a broken link with an ordinary name, and in a `--blank` folder it's treated as any other name is, even if that folder is inside a skill's.
 9. Every `--blank` supplies at least one form, or there is no survey. A folder has to supply one that isn't one of Windows's files: Thumbs.db, ehthumbs.db, desktop.ini, or a name that ends with `Zone.Identifier` or `.lnk`.
 10. Rejected contents never count where they're rejected, under any name.
 11. A signed piece serves its skill while it's evidence there, whatever else is filed, and never exceeds the reuse limit.
 12. `--sign` adds all of its lines or none, and never loses or alters a ruling.
 13. It signs only pieces that counted, and only for the skills that were named.
 14. It never leaves a file of rulings that the same survey would refuse.
+15. Every blank form comes from a file that's named by a `--blank`, or is really inside one.
 
 ## Other rules
 - The allocation completes as many skills as it can, and then fills as many of the remaining places as it can.
@@ -27,7 +28,8 @@
 - There is no largest file. Each is read to its end, so a huge one can hold up the survey.
 - A file that can't be read, or that's changed or replaced between being listed and being read to its end, doesn't count. It's noted as an unreadable folder is, and so is a link that's broken or can't be followed. A file that has several names is read by the first, and what happens there holds for them all.
 - A link that leaves the named folders also gets a line on standard error, up to about 64 of them.
-- A blank form stops the survey if it can't be read or changes meanwhile, since its copies would otherwise count. So does an empty file that `--blank` names, and a broken link in a folder of forms. A link out of that folder needs a `--blank` for its target. The message names what couldn't be read, in place of "no blank forms", even if the folder has nothing else.
+- A blank form stops the survey if it can't be read or changes meanwhile, since its copies would otherwise count. So does an empty file that `--blank` names, and a broken link in a folder of forms. The message names what couldn't be read, in place of "no blank forms", even if the folder has nothing else.
+- A link from the forms to a link in a `--linked` folder can need a `--blank` for that second link, even if it leads back to the forms.
 - A name in a skill's folder that's clutter says so, even if it has a blank form's contents or `--blank` names it.
 - Any option but `--blank`, `--linked` and `--sign` is refused if it's given twice.
 - A skill may need 0 pieces. A list with no skills, or with one skill twice, is refused.

@@ -54,7 +54,7 @@ Files with the same # number have the same contents. In a competing group, the s
 
 Survey a portfolio while nobody is editing it, since a half-made copy can count as a separate piece.
 
-A file is an untouched blank form only if it has exactly a supplied form's bytes. A blank form that's saved again with different bytes counts as evidence. Hidden files in a `--blank` folder aren't blank forms, and nor are empty ones or those in a hidden folder, so give a hidden form its own `--blank`. If any `--blank` folder has no form at any depth, as when a shared drive isn't mounted, the survey says "no blank forms" and exits with 2. So it does if all of a folder's forms have the names of Windows's files, which are listed below. Beside other forms, those are still forms.
+A file is an untouched blank form only if it has exactly a supplied form's bytes. A blank form that's saved again with different bytes counts as evidence. Hidden files in a `--blank` folder aren't blank forms, and nor are empty ones or those in a hidden folder, so give a hidden form its own `--blank`. If any `--blank` folder has no form at any depth, as when a shared drive isn't mounted, the survey says "no blank forms" and exits with 2. So it does if all of a folder's forms have the names of Windows's files, which are listed below. Beside other forms, those are still forms. A symbolic link out of a folder of forms needs a `--blank` for its target, even if it leads into the portfolio or a `--linked` folder. Otherwise the survey names the link and exits with 2.
 
 Hidden names, which start with a dot, aren't evidence, and nor is clutter. Below a skill's folder, at any depth, a name is clutter if:
 - it's one of Windows's files: it is Thumbs.db, ehthumbs.db or desktop.ini, or ends with `Zone.Identifier` or `.lnk`, in any mix of ASCII capitals and small letters, or
@@ -209,5 +209,5 @@ The proofs start from the files that were found and hashed, and from the needs a
 - Finding and hashing files and blank forms, following links, and noting what can't be read. The tests fail each disk call in turn, change a file or a blank form before each file operation, and make generated edits to a file between its listing and its reading. A script follows the advice that's given for links that lead outside. Denied permissions are tested on a simulated disk only.
 - Telling clutter by its name, and that adding it to a generated portfolio changes nothing in the report but its own rows.
 - The report's wording, numbers and fingerprints, and which pieces it calls contested. Generated portfolios' shortfalls and rows are compared with a model, with and without rulings.
-- Which files in a `--blank` folder are forms, and which folders are accepted.
+- Which files in a `--blank` folder are forms, and which folders are accepted. That no link brings in a form from outside them is tried on generated layouts.
 - That a valid portfolio gets a verdict and not a refusal, and the exit code for each verdict.

@@ -33,8 +33,9 @@ fn contents_of(path: Path, listed: io.Stat) -> Contents {
   :read(digest)
 }
 
-// Returns the contents of a blank form, or of all those in a folder.
-pub fn blank_forms(path: Path) -> List<Digest> {
+// Returns the contents of a blank form, or of all those in a folder. A link out of the folder has
+// to lead to one of `supplied` or into one, or it could make a blank form of real evidence.
+pub fn blank_forms(path: Path, supplied: [Path] = []) -> List<Digest> {
   claim if succeeds { not result.is_empty() }
 
   stat = io.stat(path) else fail io.error(path, :missing)
@@ -44,7 +45,8 @@ pub fn blank_forms(path: Path) -> List<Digest> {
 
   if stat.kind != :folder { return [digest_of(path, stat)] }
 
-  tree = Tree.open(path)
+  // One that's missing is reported in its own turn, and mustn't get a link blamed here.
+  tree = Tree.open(path, bounds: supplied.filter(place => io.exists(place)))
   var digests = List<Digest>(), has_real_form = false
 
   // A form may have a clutter name, and its copies would count if it were skipped.

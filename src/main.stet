@@ -76,7 +76,7 @@ fn run(options: Options) -> Outcome {
   // Every --blank supplies at least one form, or there is no survey.
   claim before survey.survey(_, _, blanks, _, _) {
     every form in options.blank {
-      any contents.blank_forms(path) returned digests {
+      any contents.blank_forms(path, _) returned digests {
         path == form.path()
           and not digests.is_empty()
           and every digest in digests { blanks.has(digest) }
@@ -86,12 +86,14 @@ fn run(options: Options) -> Outcome {
 
   claim before survey.survey(_, _, blanks, _, _) {
     every digest in blanks {
-      any contents.blank_forms(_) returned digests { digests.has(digest) }
+      any contents.blank_forms(_, _) returned digests { digests.has(digest) }
     }
   }
 
-  claim before contents.blank_forms(path) {
-    any form in options.blank { path == form.path() }
+  claim before contents.blank_forms(path, places) {
+    (any form in options.blank { path == form.path() }) and every place in places {
+      any form in options.blank { place == form.path() }
+    }
   }
 
   claim before requirements.parse(text) {
@@ -203,7 +205,8 @@ fn run(options: Options) -> Outcome {
   skills_to_sign = signing.find_skills(options.sign, required)
 
   var blanks = Set<Digest>()
-  for form in options.blank { blanks.extend(contents.blank_forms(form.path())) }
+  supplied = options.blank.map(form => form.path())
+  for form in options.blank { blanks.extend(contents.blank_forms(form.path(), supplied)) }
 
   // The runtime is what lets links into these. A mistyped one would only show up as a shortfall.
   for folder in options.linked { _ = walk.Tree.open(folder.path()) }

@@ -366,6 +366,16 @@ test "a link from the forms into the portfolio is refused" with scenarios {
   })
 }
 
+test "a link to another --blank isn't blamed for one that's missing" with scenarios {
+  with_report_and_form(() => {
+    write_file("more/job", "Job:\n")
+    write_file("forms/task", "Task:\n")
+    make_link("../more/job", "forms/job")
+    expect run_command("p --needs needs --max-uses 1 --blank forms --blank share/x --blank more")
+      == refusal("share/x: no such file or folder")
+  })
+}
+
 fn make_link(target: Str, at: Str) {
   main_host().edit_disk(disk => {
     with Fs, Disk, FileInfo, FileControl = edit disk {

@@ -35,7 +35,7 @@ pub fn scan_portfolio(portfolio: Path, requirements: [Requirement]) -> Scan {
   // Each skill gets what's in its own folder, in that portfolio.
   claim if succeeds { result.folders.size == requirements.size }
   claim if succeeds {
-    last Tree.open(top) returned tree
+    last Tree.open(top, _) returned tree
       and top == portfolio
       and every skill, entries in result.folders {
         any Tree.walk_folder(walked_tree, name) returned walked {

@@ -25,8 +25,9 @@ pub type Found = file(io.Stat) | omitted(Omission)
 // `name` is relative to the top folder, as in `Welding/week 1/joint.jpg`.
 pub data Entry { name: Text, found: Found }
 
-// A folder that the coordinator named.
-pub type Tree { pub readonly top: Path, id: FileId }
+// A folder that the coordinator named. If it has `bounds`, a link out of it is only followed to one
+// of those, or to what's inside one.
+pub type Tree { pub readonly top: Path, id: FileId, bounds: List<Path>? }
 
 type Visit = folder(FileId) | leaf(Found)
 
@@ -52,10 +53,10 @@ pub fn Omission.may_hide_evidence(self) -> Bool {
   }
 }
 
-pub fn Tree.open(top: Path) -> Tree {
+pub fn Tree.open(top: Path, take bounds: List<Path>? = none) -> Tree {
   stat = io.stat(top) else fail io.error(top, :missing)
   if stat.kind != :folder { fail io.error(top, :not_folder) }
-  Tree { top, id: FileId.of(stat) }
+  Tree { top, id: FileId.of(stat), bounds }
 }
 
 // Links may lead anywhere that package.stet allows, which is only to what the coordinator named.
@@ -117,6 +118,9 @@ fn Tree.visit(self, name: Str) -> Visit {
   path = @path_of(name)
   followed = io.stat(path) catch e { return :leaf(:omitted(explain(path, e.reason))) }
   stat = followed else return :leaf(:omitted(explain(path, :missing)))
+  is_in_bounds = @is_in_bounds(path) catch e { return :leaf(:omitted(explain(path, e.reason))) }
+  if not is_in_bounds { return :leaf(:omitted(explain(path, :denied))) }
+
   id = FileId.of(stat)
   match stat.kind {
     // Following this link would file the whole portfolio under one skill.
@@ -126,6 +130,11 @@ fn Tree.visit(self, name: Str) -> Visit {
     :file => :leaf(:file(stat))
     :link | :pipe | :socket | :char_device | :block_device | :unknown => :leaf(:omitted(:special))
   }
+}
+
+fn Tree.is_in_bounds(self, path: Path) -> Bool {
+  bounds = @bounds else return true
+  io.is_within(path, @top) or bounds.any(place => io.is_within(path, place))
 }
 
 // Says why `path` couldn't be looked up, with its target if it's a link.
