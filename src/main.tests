@@ -428,6 +428,46 @@ test "the usual limit is enough for 50 skills that take a long search" {
   expect allocation.allocate(problem, search_steps).completes_most
 }
 
+// Each skill is a need and a number of pieces of its own, and links to one folder of jobs.
+fn with_shared_jobs(job_count: Size, skills: [(Int, Int)], scene: fn()) {
+  with_files([("rulings", "")], () => {
+    for job in 1..=job_count { write_file("p/jobs/{job}", "job {job}\n") }
+
+    var needs = ""
+    for at, (need, own_count) in skills {
+      skill = "s{at + 1}"
+      needs.add("{skill}: {need}\n")
+      for own in 1..=own_count { write_file("p/{skill}/own {own}", "{skill} {own}\n") }
+      make_link("../jobs", "p/{skill}/jobs")
+    }
+
+    write_file("needs", needs)
+    scene()
+  })
+}
+
+test "skills that share one folder are completed as far as they can be" with scenarios {
+  (skills, completed) = each(
+    (List.filled(30, (3, 1)) + List.filled(10, (4, 3)), "14 of 40"),
+    (List.filled(38, (3, 1)), "9 of 38"),
+  )
+
+  with_shared_jobs(19, skills, () => {
+    result = run_command("p --needs needs --max-uses 1{each("", " --exhaustive")}")
+    expect result.stdout.starts_with("Skills with enough evidence: {completed}\n")
+    expect result.exit_code == 1 and not result.stdout.contains("cut short")
+  })
+}
+
+test "--sign refuses the neediest of the skills that share one folder" with scenarios {
+  with_shared_jobs(19, List.filled(37, (3, 1)) + [(5, 1)], () => {
+    expect_no_signing(
+      "{with_rulings} 1 --exhaustive --sign s38",
+      "can't sign s38: this skill is short by 4",
+    )
+  })
+}
+
 fn refusal(message: Str) -> CommandResult {
   CommandResult { exit_code: 2, stderr: "evidence: {message}\n" }
 }
