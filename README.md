@@ -65,7 +65,9 @@ Whether it's a file, a link or a folder, clutter isn't read or followed, and is 
 
 Windows shortcuts (`.lnk`) aren't followed, in a skill's folder or among the forms. To file a piece under another skill, copy it or make a symbolic or hard link.
 
-Finding the most skills that can be completed together is NP-hard. It's usually instant for 50 skills. With many more in one competing group, the search may stop after 5 to 20 seconds, and the report then says so. That never affects whether there's a shortfall, its size or the groups.
+Skills that have only their own pieces and the same shared ones, linked or copied, take no search. The survey completes the most possible for any needs and reuse limit, also after `--sign`.
+
+What can still be slow is a large competing group whose members share different pieces with each other, since finding the most that can be completed is then NP-hard. That includes a shared folder whose pieces are rejected or signed by hand for just some skills. It's usually quick for 50 skills, but needn't be. The search may stop after 5 to 30 seconds, and the report then says so. With `--exhaustive`, it can run for hours. Stopping never affects whether there's a shortfall, its size or the groups.
 
 ## Rulings
 
@@ -200,7 +202,7 @@ The proofs start from the files that were found and hashed, and from the needs a
 - The number of places that could be filled without the sign-offs is exact. When it's shown is only tested.
 
 **Only tested:**
-- That the allocation passes that check, and completes the most skills possible, against exhaustive models.
+- That the allocation passes that check, and completes the most skills possible, against exhaustive models. That skills with the same shared pieces take no search is tried on up to 50 of them.
 - Reading the command line, the list of needs and the rulings. Which line of generated rulings is refused is compared with a model.
 - Which rulings match nothing, and that one that fits two pieces is refused. That's tried on two real texts that have the same fingerprint.
 - That `--sign` gives the file, report and exit code that copying the rows by hand and surveying again would, for generated portfolios and rulings.

@@ -121,11 +121,18 @@ test "one skill is completed, rather than two left half done" {
 }
 
 test "a search that's cut short says so, and still fills every place that it can" {
-  // Skill 0 would take a piece from each of the others.
+  // Skill 0 would take a piece from each of the others, and none has a piece to itself.
+  filed: List<List<Size>> = [[0, 1, 3], [0, 2], [1, 3], [2, 3]]
+  problem = Problem { needs: [2, 2, 2, 3], filed, max_uses: 1 }
+  hurried = allocate(problem, max_steps: 0)
+  expect hurried.given == [2, 1, 1, 0] and not hurried.completes_most
+  expect allocate(problem).given == [0, 2, 2, 0]
+}
+
+test "skills that are nearly complete with their own pieces are found without a search" {
   problem = Problem { needs: [2, 2, 2], filed: [[0, 1], [0, 2], [1], [2]], max_uses: 1 }
   hurried = allocate(problem, max_steps: 0)
-  expect hurried.given == [2, 1, 1] and not hurried.completes_most
-  expect allocate(problem).given == [0, 2, 2]
+  expect hurried.given == [0, 2, 2] and hurried.completes_most
 }
 
 test "a skill with no evidence is a group by itself, and one that needs none is met" {

@@ -46,7 +46,7 @@ table Outcome | exit_code: u8 {
 
 data CannotSave { reason: Text }
 
-// This is 5 to 20 seconds' work. Counting steps, and not time, gives one report on any machine.
+// This is 5 to 30 seconds' work. Counting steps, and not time, gives one report on any machine.
 const search_steps = 500_000_000
 
 // There's one way to change a file. It's taken once at most, and never for one in the portfolio.

@@ -408,10 +408,13 @@ test "every --blank is discounted, in whatever order they're given" with scenari
 test "the search goes past the quick answer, with or without --exhaustive" with scenarios {
   with_portfolio(() => {
     // Completing a, which comes first, would take a piece from each of the others.
-    write_file("needs", "a: 2\nb: 2\nc: 2\n")
-    for name in ["a/1", "a/2", "b/1", "b/3", "c/2", "c/4"] { write_file("p/{name}", name[2..]) }
+    write_file("needs", "a: 2\nb: 2\nc: 2\nd: 3\n")
+    for name in ["a/1", "a/2", "b/1", "b/3", "c/2", "c/4", "d/1", "d/3", "d/4"] {
+      write_file("p/{name}", name[2..])
+    }
+
     result = run_command("{usual} 1{each("", " --exhaustive")}")
-    expect result.stdout.starts_with("Skills with enough evidence: 2 of 3\n")
+    expect result.stdout.starts_with("Skills with enough evidence: 2 of 4\n")
     expect result.exit_code == 1 and not result.stdout.contains("cut short")
   })
 }

@@ -5,6 +5,7 @@
 // A skill is `open` if the branch hasn't decided about it yet.
 import ./matching { Matching }
 import ./problem { Problem }
+import ./scarcity { Scarcity }
 
 // Skills that can all be completed together. `is_most` is false if the search gave up before it
 // had ruled out a longer list.
@@ -17,7 +18,7 @@ data Contest { skills: List<Size>, bound: Int }
 // have no effect on each other.
 data Division { safe: List<Size>, contests: List<Contest> }
 
-type Search { matching: Matching, max_steps: Int?, has_given_up: Bool = false }
+type Search { matching: Matching, scarcity: Scarcity, max_steps: Int?, has_given_up: Bool = false }
   claim @max_steps is not none or not @has_given_up
 
 // A bound adds up fractions of skills, in these units.
@@ -26,15 +27,18 @@ const whole_skill = 1 << 20
 pub fn most_skills(problem: Problem, max_steps: Int?) -> Choice {
   claim if max_steps is none { result.is_most }
 
-  var search = Search { matching: Matching(problem), max_steps }
+  matching = Matching(problem)
+  var search = Search { scarcity: Scarcity(problem, matching.needs), matching, max_steps }
   skills: List<Size> = List.filled_by(problem.needs.size, skill => skill)
   by_need = skills.sorted_by(skill => search.matching.needs[skill])
   division = search.divide(by_need)
 
   var chosen = division.safe
   for contest in division.contests {
-    greedy = search.first_that_fit(contest.skills)
-    chosen += search.best_of_contest(contest, to_beat: greedy.size) else greedy
+    // Where the skills all share the same pieces, the quick answer meets this bound.
+    bound = min(contest.bound, search.scarcity.most_if_pooled(contest.skills))
+    greedy = search.quick_answer(contest.skills)
+    chosen += search.best_of_contest(Contest { ..contest, bound }, to_beat: greedy.size) else greedy
   }
 
   Choice { skills: chosen, is_most: not search.has_given_up }
@@ -76,9 +80,9 @@ fn Search.best_of(edit self, open: [Size], to_beat: Int) -> List<Size>? {
 
 // Leaves out the skills that can no longer be completed, and puts the smallest contest first.
 //
-// `open` has to be in order of need, and each contest keeps that order. A piece is worth the
-// largest fraction of a skill to the one that needs least, so filling in that order makes the sum
-// of the fractions as large as any allocation's, and that's the bound.
+// Each contest keeps the order of `open`. A scarce piece is worth the largest fraction of a skill
+// to the one that wants fewest, so filling in that order makes the sum of the fractions as large as
+// any allocation's, and that's the bound.
 fn Search.divide(edit self, open: [Size]) -> Division {
   var possible = List<Size>()
   for skill in open {
@@ -86,7 +90,7 @@ fn Search.divide(edit self, open: [Size]) -> Division {
     @matching.release(skill)
   }
 
-  for skill in possible { @matching.fill(skill) }
+  for skill in @scarcity.in_order(possible) { @matching.fill(skill) }
   var group_of = Map<Size, Size>()
   for number, group in @matching.competition(possible).groups {
     for skill in group { group_of[skill] = number }
@@ -110,12 +114,21 @@ fn Search.divide(edit self, open: [Size]) -> Division {
   Division { safe, contests: contests.sorted_by(contest => contest.skills.size) }
 }
 
-// This rounds up, so that a bound is never too low.
+// How much a skill in a contest has of the scarce pieces that it wants. This rounds up, so that a
+// bound is never too low.
 fn Search.fraction_filled(self, skill: Size) -> Int {
-  (@matching.given[skill] * whole_skill).ceil_div(@matching.needs[skill])
+  lack = @matching.needs[skill] - @matching.given[skill]
+  whole_skill - lack * whole_skill / @scarcity.wants[skill]
 }
 
-// A quick answer, which is often the best: takes each skill in turn if it can still be completed.
+// This is often the best. It prefers the order that's given, unless the order of wants does better.
+fn Search.quick_answer(edit self, skills: [Size]) -> List<Size> {
+  preferred = @first_that_fit(skills)
+  thrifty = @first_that_fit(@scarcity.in_order(skills))
+  if thrifty.size > preferred.size { thrifty } else { preferred }
+}
+
+// Takes each skill in turn if it can still be completed.
 fn Search.first_that_fit(edit self, skills: [Size]) -> List<Size> {
   var chosen = List<Size>()
   for skill in skills {
