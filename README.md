@@ -65,7 +65,7 @@ Whether it's a file, a link or a folder, clutter isn't read or followed, and is 
 
 Windows shortcuts (`.lnk`) aren't followed, in a skill's folder or among the forms. To file a piece under another skill, copy it or make a symbolic or hard link.
 
-Skills that have only their own pieces and the same shared ones, linked or copied, take no search. The survey completes the most possible for any needs and reuse limit, also after `--sign`.
+Skills that have only their own pieces and the same shared ones, linked or copied, take no search. The survey completes the most possible for any needs and reuse limit, also after `--sign`. A shared folder is still listed for each skill, so 50 links to 10,000 files take about 10 seconds.
 
 What can still be slow is a large competing group whose members share different pieces with each other, since finding the most that can be completed is then NP-hard. That includes a shared folder whose pieces are rejected or signed by hand for just some skills. It's usually quick for 50 skills, but needn't be. The search may stop after 5 to 30 seconds, and the report then says so. With `--exhaustive`, it can run for hours. Stopping never affects whether there's a shortfall, its size or the groups.
 

@@ -26,6 +26,9 @@ pub type Matching {
   requests: List<Request>,  // for each marked skill, what it was asked to give up
 }
 
+// A skill that lacks fewer pieces than this is quicker to serve with one search for each.
+const worth_a_sweep = 8
+
 // Starts with nothing given.
 pub fn Matching.new(problem: Problem) -> Matching {
   skill_count = problem.needs.size
@@ -64,16 +67,47 @@ pub fn Matching.fill(edit self, skill: Size) {
   for piece in @candidates[skill] {
     if @given[skill] == @needs[skill] { return }
     @steps += 1
-    if @served[piece].size < @max_uses[piece] and not @served[piece].has(skill) {
+    if @is_spare(piece, skill) {
       @served[piece].push(skill)
       @given[skill] += 1
     }
   }
 
+  if @needs[skill] - @given[skill] >= worth_a_sweep { @make_single_swaps(skill) }
   while not @is_met(skill) {
     last = @find_room(skill) else return
     @pass_along(last, skill)
   }
+}
+
+// Takes each piece whose holder can have a spare one instead. `find_room` would make the same
+// swaps, but would start from the top for each, which is slow when a skill lacks thousands.
+fn Matching.make_single_swaps(edit self, skill: Size) {
+  // For each holder, how many of its candidates are no use to it. No swap changes that.
+  var passed = Map<Size, Size>()
+  for piece in copy @candidates[skill] {
+    if @is_met(skill) { return }
+    @steps += 1
+    if @served[piece].has(skill) { continue }
+
+    for holder in copy @served[piece] {
+      edit next = passed.get_or_insert(holder, 0)
+      while next < @candidates[holder].size and not @is_spare(@candidates[holder][next], holder) {
+        @steps += 1
+        next += 1
+      }
+
+      spare = @candidates[holder].get(next) else continue
+      @requests[holder] = Request { taker: skill, piece }
+      @pass_along(Request { taker: holder, piece: spare }, skill)
+      break
+    }
+  }
+}
+
+// Whether the skill could be given this candidate with no swap.
+fn Matching.is_spare(self, piece: Size, skill: Size) -> Bool {
+  @served[piece].size < @max_uses[piece] and not @served[piece].has(skill)
 }
 
 // Takes back all of the skill's pieces.
@@ -110,7 +144,7 @@ fn Matching.find_room(edit self, start: Size) -> Request? {
   none
 }
 
-// Grants each request in the chain that `find_room` just found, from its end back to `start`.
+// Grants each request in the chain that was just found, from its end back to `start`.
 fn Matching.pass_along(edit self, last: Request, start: Size) {
   var request = last
   loop {

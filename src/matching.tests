@@ -1,3 +1,5 @@
+import random
+
 fn filled_in_order(problem: Problem) -> Matching {
   var matching = Matching(problem)
   for skill in 0..problem.needs.size { matching.fill(skill) }
@@ -35,4 +37,31 @@ test "skills compete only through a piece that can't serve them all" {
   problem = Problem { needs: [1, 1, 2, 2, 1], filed: [[0, 1, 2], [2, 3], [4]], max_uses: 2 }
   var matching = filled_in_order(problem)
   expect matching.competition([0, 1, 2, 3, 4]).groups == [[0, 1, 2], [3]]
+}
+
+test "a skill that lacks many pieces gets those that a search for each would find" (seed: u32) {
+  var rng = random.new(Int(seed))
+  var problem = Problem { needs: [], filed: [], max_uses: 1 + rng.below(3) }
+  for _ in 0..6 { problem.needs.push(rng.below(40)) }
+  for _ in 0..30 + rng.below(60) {
+    var skills = List<Size>()
+    for _ in 0..=rng.below(12) { skills.push_unique(rng.below(6)) }
+    problem.filed.push(skills)
+  }
+
+  var slow = Matching(problem)
+  for skill in 0..6 {
+    while not slow.is_met(skill) and slow.find_room(skill) is some(last) {
+      slow.pass_along(last, skill)
+    }
+  }
+
+  expect filled_in_order(problem).served == slow.served
+}
+
+test "thousands of swaps in one pool take only a few looks at each piece" {
+  skills: List<Size> = List.filled_by(10, skill => skill)
+  problem = Problem { needs: List.filled(10, 1600), filed: List.filled(2000, skills), max_uses: 8 }
+  matching = filled_in_order(problem)
+  expect matching.given == problem.needs and matching.steps <= 5 * 10 * 2000
 }
