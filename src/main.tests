@@ -501,6 +501,39 @@ test "a mistake in what the coordinator supplies gives no verdict" with scenario
   })
 }
 
+test "a comment that ends with a carriage return doesn't hide a requirement" with scenarios {
+  files = [
+    ("needs", "Brazing: 1\n# later\rWelding: 1\r"),
+    ("p/Brazing/tank.txt", "Job: tank\n"),
+    ("p/Welding/Thumbs.db", "cache\n"),
+  ]
+
+  expected = """
+    Skills with enough evidence: 1 of 2
+    Required places filled: 1 of 2
+    Separate pieces: 1, each usable for 1 skill
+    Blank forms supplied: 0
+
+    Shortfall of 1: Welding
+      It needs 1, and its evidence can supply 0.
+
+    Brazing: 1 of 1, enough
+      counted      #1  Brazing/tank.txt
+
+    Welding: 0 of 1, short by 1
+      ignored          Welding/Thumbs.db (clutter)
+    """
+
+  with_files(files, () => {
+    command = "p --needs needs --max-uses 1"
+    expect run_command(command) == CommandResult { exit_code: 1, stdout: "{expected}\n" }
+
+    write_file("needs", "# Year 1\rBrazing: 1\r\nWelding: two\r")
+    expect run_command(command)
+      == refusal("needs:3: the number of pieces has to be a whole number, 0 or more")
+  })
+}
+
 test "a second list or limit is refused, and doesn't replace the first" with scenarios {
   with_portfolio(() => {
     write_file("more", "Safety: 1\n")
@@ -1167,6 +1200,37 @@ test "--sign adds just what isn't signed yet, though another skill is short" wit
       "--sign 'Pipe work' --sign Brazing --sign 'Pipe work'",
       CommandResult { exit_code: 1, stdout: "{expected}\n" },
       saved: "{written}\nsign {tap} Pipe work\n",
+    )
+  })
+}
+
+test "a comment that ends with a carriage return doesn't hide a rejection" with scenarios {
+  written = "# March\rreject {gate}\r\n\r# April\rreject 9c93c546c3bad4b2\r"
+  files = [
+    ("needs", "Welding: 1\r\n"),
+    ("rulings", written[..]),
+    ("p/Welding/gate.txt", "Job: gate\n"),
+    ("p/Welding/rail.txt", "Job: rail\n"),
+  ]
+
+  expected = """
+    Skills with enough evidence: 1 of 1
+    Required places filled: 1 of 1
+    Separate pieces: 1, each usable for 1 skill
+    Blank forms supplied: 0
+    Line 5 of the rulings matches nothing: reject 9c93c546c3bad4b2
+
+    Welding: 1 of 1, enough
+      rejected         Welding/gate.txt [5f3999c5601d4d87]
+      signed       #1  Welding/rail.txt [04c4ad7223bee4b7]
+    """
+
+  with_files(files, () => {
+    expect_signing(
+      "{with_rulings} 1",
+      "--sign Welding",
+      CommandResult { exit_code: 0, stdout: "{expected}\n" },
+      saved: "{written}\nsign 04c4ad7223bee4b7 Welding\n",
     )
   })
 }
