@@ -1476,10 +1476,11 @@ test "--sign does what copying the counted rows by hand and surveying again woul
     var written = ""
     for _ in 0..rng.below(4) {
       fingerprint = codec.hex(sha256.sha256(Content.all[rng.below(Content.all.size)].name)[..8])
-      written.add("\n{Verb.all[rng.below(2)].name} {fingerprint} {Folder.all[rng.below(3)].name}")
+      written.add(pick(edit rng, ["\n", "\r", "\r\n", "\r# checked\r"]))
+      written.add("{Verb.all[rng.below(2)].name} {fingerprint} {Folder.all[rng.below(3)].name}")
     }
 
-    written.add(["", "\n", "\r\n"][rng.below(3)])
+    written.add(pick(edit rng, ["", "\n", "\r", "\r\n"]))
     write_file("rulings", written)
     var skills = List<Folder>()
     for _ in 0..=rng.below(3) { skills.push(Folder.all[rng.below(3)]) }
@@ -1504,7 +1505,9 @@ test "--sign does what copying the counted rows by hand and surveying again woul
       // The refusal gives a line, and --sign gives that line's skill.
       (number, some(reason)) =
         after.stderr.trim_prefix("evidence: rulings:").cut(':') else panic("no line")
-      line = expected.lines()[(number.to_int() else 0) - 1]
+      line = expected.replace("\r\n", "\n")
+        .split_in(ascii_set("\r\n"))
+        .list()[(number.to_int() else 0) - 1]
       expect result.stderr == "evidence: can't sign {line.last_bytes(1)}:{reason}"
     } else {
       expect skills.any(skill => {
