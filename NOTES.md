@@ -19,6 +19,7 @@
 13. It signs only pieces that counted, and only for the skills that were named.
 14. It never leaves a file of rulings that the same survey would refuse.
 15. Every blank form comes from a file that's named by a `--blank`, or is really inside one.
+16. A comment never hides the next line.
 
 ## Other rules
 - The allocation completes as many skills as it can, and then fills as many of the remaining places as it can.
@@ -39,6 +40,7 @@
 - The rulings' lines are checked before the portfolio is read, so a mistake in any of them is reported before a ruling that fits two pieces.
 - A repeated ruling that matches nothing is listed for each of its lines.
 - A ruling that names a skill doesn't fit a piece in another skill's folder. So if two different pieces have one fingerprint, it's refused only if both are in the folder that it names.
+- `--sign` adds a newline first if the file's last byte isn't one, even if it's a carriage return.
 - If `--sign` names several skills that can't be signed, the reason names one. An unlisted skill comes before a short one.
 - A contested piece's row gives its name in the first member that competes for it, and not in one that it's signed for.
 - Control characters and invalid bytes in a name are shown as U+FFFD.

@@ -48,6 +48,8 @@ Welding: 1 of 2, short by 1
 | `--sign SKILL` | Sign off the pieces that count for this skill. Can be repeated, and needs `--rulings`. See [Signing off a skill](#signing-off-a-skill). |
 | `--exhaustive` | Never cut short the search for the most skills to complete. |
 
+In the needs and the rulings, a line ends with a newline, a carriage return, or a carriage return and then a newline.
+
 It exits with 0 if every skill has enough, 1 for a shortfall, 2 if it couldn't survey or sign, and 3 if the report couldn't be written.
 
 Files with the same # number have the same contents. In a competing group, the size of the shortfall is fixed, but which member goes short can be a choice.
@@ -203,7 +205,7 @@ The proofs start from the files that were found and hashed, and from the needs a
 
 **Only tested:**
 - That the allocation passes that check, and completes the most skills possible, against exhaustive models. That skills with the same shared pieces take no search is tried on up to 50 of them.
-- Reading the command line, the list of needs and the rulings. Which line of generated rulings is refused is compared with a model.
+- Reading the command line, the list of needs and the rulings. Which line of generated rulings is refused is compared with a model. That no comment hides the next line is tried on generated mixes of line ends.
 - Which rulings match nothing, and that one that fits two pieces is refused. That's tried on two real texts that have the same fingerprint.
 - That `--sign` gives the file, report and exit code that copying the rows by hand and surveying again would, for generated portfolios and rulings.
 - That it adds all of its lines or none. The tests try a kill, a power cut, a failed call, a second run and an edit by hand at each file operation.

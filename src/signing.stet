@@ -1,5 +1,6 @@
 // Works out the lines that --sign adds to the file of rulings.
 import ./allocation { Allocation }
+import ./list_file
 import ./requirements { Requirement }
 import ./rulings { InvalidRuling, Mistake }
 import ./survey { Survey }
@@ -102,8 +103,8 @@ pub fn with_lines(written: Str, found: Survey, sign_offs: [SignOff]) -> Text {
 // Names the skill whose line in `text` was refused. The lines that were there before have already
 // been accepted, so it's one of the sign-offs at the end.
 pub fn blame(invalid: InvalidRuling, text: Str, found: Survey, sign_offs: [SignOff]) -> CannotSign {
-  first_line_number = text.lines().size - sign_offs.size + 1
-  sign_off = sign_offs[invalid.line_number - first_line_number]
+  from_end = list_file.lines(text).count(line => line.number >= invalid.line_number)
+  sign_off = sign_offs[sign_offs.size - from_end]
   CannotSign { skill: found.skills[sign_off.skill].name, why: :refused(invalid.mistake) }
 }
 
