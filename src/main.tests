@@ -1333,6 +1333,22 @@ test "--sign changes neither the portfolio nor a blank form" with scenarios {
   })
 }
 
+const in_portfolio = "can't add to the file of rulings: it's part of the portfolio"
+
+test "--sign doesn't change a hidden file or clutter in a linked folder" with scenarios {
+  with_files([("needs", "a: 1\nb: 0\n"), ("p/a/gate", "Job: gate\n")], () => {
+    path = "office/b/" + each(".r", "r~", "r")
+    write_file(path, "")
+    (target, link) = each(("../office/b", "p/b"), ("../../office/b", "p/a/more"))
+    make_link(target, link)
+    expect_no_signing(
+      "p --needs needs --max-uses 1 --linked office --rulings {path} --sign a",
+      in_portfolio,
+      path,
+    )
+  })
+}
+
 const signing_both = "{with_rulings} 1 --sign Brazing --sign Welding"
 const march = "# March\nreject {tap}"
 const march_signed = "{march}\nsign {boiler} Brazing\nsign {gate} Welding\n"

@@ -73,3 +73,11 @@ ln -s ../../office p/f/office
 sign 2 office/rulings --linked office --sign b
 grep -qF "it's part of the portfolio" err
 line a | cmp - office/rulings
+
+# That goes for any name, though the survey reads nothing that's hidden or clutter.
+mkdir office/.old
+for name in .r 'r~' .old/r; do
+  : > "office/$name"
+  sign 2 "office/$name" --linked office --sign b
+  [ ! -s "office/$name" ]
+done
