@@ -1349,6 +1349,51 @@ test "--sign doesn't change a hidden file or clutter in a linked folder" with sc
   })
 }
 
+// Whether the survey gets from a folder down to this name, with nothing on the way that it skips.
+fn is_walked_to(name: Str, from: Str) -> Bool {
+  is_at_or_below(name, from) and name[from.size..].split('/').all(part => {
+    not part.starts_with(".") and not part.ends_with("~") and not part.ends_with(".lnk")
+  })
+}
+
+test "wherever the rulings are kept, --sign changes them only if no skill reaches them" (seed: u32)
+    with scenarios {
+  with_files([("needs", "a: 1\nb: 0\n"), ("p/a/gate", "Job: gate\n")], () => {
+    folders: List<Text> = [
+      "office/b", "office/b/may", "office/b/.old", "office/b/old~/may", "office/b2", "office/c",
+    ]
+    main_host().edit_disk(disk => {
+      for folder in folders { disk.folders[folder] = true }
+    })
+
+    var rng = random.new(Int(seed))
+    path = pick(edit rng, folders) + pick(edit rng, ["/r", "/.r", "/r~", "/r.lnk"])
+    write_file(path, pick(edit rng, ["", "# March\n"]))
+
+    ends = folders + [path]
+    var links: List<Link> = [draw_link(edit rng, "p/b", ends, [])]
+    for at in 0..rng.below(5) {
+      name =
+        pick(edit rng, folders + ["p/a"]) + pick(edit rng, ["/{at}", "/{at}", "/.{at}", "/{at}~"])
+      links.push(draw_link(edit rng, name, ends, links))
+    }
+
+    var reached: List<Text> = ["p"]
+    for _ in links {
+      followed = links.filter(link => reached.any(place => is_walked_to(link.name, place)))
+      for link in followed { reached.push_unique(link.end) }
+    }
+
+    command = "p --needs needs --max-uses 1 --linked office --rulings {path} --sign a"
+    if reached.any(place => is_at_or_below(path, place)) {
+      expect_no_signing(command, in_portfolio, path)
+    } else {
+      expect run_command(command).exit_code == 0
+      expect (read_file(path) else "").ends_with("sign {gate} a\n")
+    }
+  })
+}
+
 const signing_both = "{with_rulings} 1 --sign Brazing --sign Welding"
 const march = "# March\nreject {tap}"
 const march_signed = "{march}\nsign {boiler} Brazing\nsign {gate} Welding\n"
