@@ -1,7 +1,7 @@
 # Notes
 
 ## Open questions about the spec
-- **May `--sign` add to a file of rulings that's kept in the portfolio, or among the blank forms?** It's taken not to, and is refused if it has lines to add. That would change the portfolio (rule 7), or change a form, whose untouched copies would then count (rule 2). A file that a skill's folder reaches by a symbolic link is in the portfolio too.
+None.
 
 ## Rules that must always hold
 1. The same contents count as one piece, however many names, copies or links they have.
@@ -10,7 +10,7 @@
 4. Nobody is told that they're short of evidence when some allocation that keeps the rulings would fill every requirement.
 5. A group that's said to compete really has too little evidence, and all of its members do compete. Every short skill is in exactly one.
 6. Whatever couldn't be read is named beside the shortfall that it might explain.
-7. The survey never changes the portfolio.
+7. The survey never changes the portfolio. That includes any file in a folder that it lists for a skill, at any depth and whatever it's called.
 8. Adding clutter to a skill's folder changes nothing in the report but its own rows, and never the exit code. There are two exceptions: it can mend a broken link with an ordinary name, and in a `--blank` folder it's treated as any other name is, even if that folder is inside a skill's.
 9. Every `--blank` supplies at least one form, or there is no survey. A folder has to supply one that isn't one of Windows's files: Thumbs.db, ehthumbs.db, desktop.ini, or a name that ends with `Zone.Identifier` or `.lnk`.
 10. Rejected contents never count where they're rejected, under any name.
@@ -41,6 +41,7 @@
 - A repeated ruling that matches nothing is listed for each of its lines.
 - A ruling that names a skill doesn't fit a piece in another skill's folder. So if two different pieces have one fingerprint, it's refused only if both are in the folder that it names.
 - `--sign` adds a newline first if the file's last byte isn't one, even if it's a carriage return.
+- A file of rulings may be kept in the portfolio or among the blank forms, but `--sign` is then refused if it has lines to add.
 - If `--sign` names several skills that can't be signed, the reason names one. An unlisted skill comes before a short one.
 - A contested piece's row gives its name in the first member that competes for it, and not in one that it's signed for.
 - Control characters and invalid bytes in a name are shown as U+FFFD.

@@ -174,7 +174,7 @@ It exits with 2, with no report and the file as it was, if:
 - A named skill isn't listed, or is short.
 - The file would be refused with its new lines. For example, a sign-off for a file that has since been reworked still takes one of its skill's places, so delete that line first.
 - The lines can't be added. That includes when the file has changed since it was read, as when another run signed first, so run it again.
-- The file is in the portfolio, is reached by a link from a skill's folder, or is among the `--blank` forms. The survey never changes those, so keep the rulings elsewhere.
+- The file is part of the portfolio, or is among the `--blank` forms. The survey never changes those, so keep the rulings elsewhere. The portfolio includes a file that a skill links to, and all that's in or below a folder that's listed for a skill, whatever it's called. Links that the survey doesn't follow aren't traced, such as one with a hidden or clutter name, or one in a folder that matches no skill. So `--sign` can change a file that only such a link leads to.
 
 To add all of the lines or none, it replaces the file with a longer copy. So you need to be able to write to its folder too, and another hard link to it keeps the old contents. Don't edit the file during `--sign`, since a change in the instant before it's replaced would be lost. If the disk fails just after that, the lines stay, with a warning that a power cut could undo them. If it can't even be read by then, the exit code is 2, so look at the file.
 
@@ -209,7 +209,7 @@ The proofs start from the files that were found and hashed, and from the needs a
 - Which rulings match nothing, and that one that fits two pieces is refused. That's tried on two real texts that have the same fingerprint.
 - That `--sign` gives the file, report and exit code that copying the rows by hand and surveying again would, for generated portfolios and rulings.
 - That it adds all of its lines or none. The tests try a kill, a power cut, a failed call, a second run and an edit by hand at each file operation.
-- Telling whether the file of rulings is part of the portfolio, or among the blank forms.
+- Telling whether the file of rulings is part of the portfolio, or among the blank forms. The first is compared with a model, on generated layouts of links.
 - Finding and hashing files and blank forms, following links, and noting what can't be read. The tests fail each disk call in turn, change a file or a blank form before each file operation, and make generated edits to a file between its listing and its reading. A script follows the advice that's given for links that lead outside. Denied permissions are tested on a simulated disk only.
 - Telling clutter by its name, and that adding it to a generated portfolio changes nothing in the report but its own rows.
 - The report's wording, numbers and fingerprints, and which pieces it calls contested. Generated portfolios' shortfalls and rows are compared with a model, with and without rulings.

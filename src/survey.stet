@@ -1,5 +1,6 @@
 // Works out what each name in each skill's folder is: a piece, a blank form, rejected, or none of
 // those.
+import file_details
 import io
 import ./contents { Contents }
 import ./list_file { Line }
@@ -61,20 +62,33 @@ pub fn scan_portfolio(portfolio: Path, requirements: [Requirement]) -> Scan {
 pub fn Scan.includes(self, file: Path) -> Bool {
   if io.is_within(file, @tree.top) { return true }
 
+  // The names that may lead to the file, or to a folder above it.
+  var places = Set<Text>()
   stat = io.stat(file) else fail io.error(file, :missing)
   for entries in @folders {
     for entry in entries {
-      may_be_it = match entry.found {
+      may_lead_to_it = match entry.found {
         :file(listed) => listed.is_same_file(stat)
-        :omitted(why) => why == :empty and stat.size == 0
+        :omitted(:empty) => stat.size == 0
+        :omitted(why) => why is :no_folder | :unreadable_folder(_)
       }
 
-      // This compares where the names lead, since a hard link keeps its contents through a save.
-      if may_be_it and io.is_within(@tree.path_of(entry.name), file) { return true }
+      if may_lead_to_it { places.add(entry.name) }
+
+      // A listed folder has an entry even for a name that's hidden or clutter.
+      var below = entry.name[..]
+      while below.cut_last('/') is (folder, some(_)) and not places.has(folder) {
+        places.add(folder)
+        below = folder
+      }
     }
   }
 
-  false
+  // Only a symbolic link leads out of the portfolio. A hard link keeps its contents through a save.
+  places.any(name => {
+    path = @tree.path_of(name)
+    file_details.metadata(path, follow: false)?.kind == :link and io.is_within(file, path)
+  })
 }
 
 pub fn survey(

@@ -1,4 +1,3 @@
-import file_details
 import sha256
 import system { FakeDisk }
 
@@ -42,4 +41,17 @@ test "a portfolio includes what's in it and what its skills link to, empty or no
   scan = scan_portfolio("top", [Requirement { skill: "a", need: 1 }])
   for path in included + ["alias"] { expect scan.includes(path) }
   for path in excluded { expect not scan.includes(path) }
+}
+
+test "a portfolio includes what's in a linked folder that can't be listed" {
+  for name in ["top/a/1", "drop box/.r", "office/r"] { Fs.write_file(name, "report") }
+  file_details.make_symlink("../../drop box", "top/a/2")
+  file_details.make_symlink("1/nothing", "top/a/3")
+  io.make_folders("top/a/closed")
+  file_details.chmod("drop box", 0o300)
+  file_details.chmod("top/a/closed", 0)
+
+  skills = [Requirement { skill: "a", need: 1 }, Requirement { skill: "missing", need: 1 }]
+  scan = scan_portfolio("top", skills)
+  expect scan.includes("drop box/.r") and not scan.includes("office/r")
 }

@@ -66,6 +66,12 @@ wait
 [ "$(sort expected)" = "$(sort office/rulings)" ]
 snapshot p | diff portfolio -
 
+# A path that's too long to read doesn't stop --sign.
+mkdir -p "p/b/$(for _ in $(seq 2100); do printf 0/; done)"
+: > office/rulings
+sign 0 office/rulings --sign a
+rm -r p/b/0
+
 # A folder that the portfolio links into is only off limits where a skill reaches it.
 : > office/rulings
 sign 0 office/rulings --linked office --sign a
