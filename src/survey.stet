@@ -36,8 +36,9 @@ pub fn scan_portfolio(portfolio: Path, requirements: [Requirement]) -> Scan {
   // Each skill gets what's in its own folder, in that portfolio.
   claim if succeeds { result.folders.size == requirements.size }
   claim if succeeds {
-    last Tree.open(top, _) returned tree
+    last Tree.open(top, bounds) returned tree
       and top == portfolio
+      and bounds is none
       and every skill, entries in result.folders {
         any Tree.walk_folder(walked_tree, name) returned walked {
           walked_tree == tree and name == requirements[skill].skill and walked == entries
