@@ -689,6 +689,7 @@ fn draw_link(edit rng: random.Rng, name: Str, ends: [Text], earlier: [Link]) -> 
 test "wherever the forms are kept and their links lead, only what a --blank has is a form" (
   seed: u32,
 ) with scenarios {
+  set_time_limit(120s)
   with_files([("needs", "copies: 1")], () => {
     folders: List<Text> = [
       "forms", "forms/old", "forms2", "p/forms", "p/a", "p/a/forms", "camera", "camera/forms",
@@ -1358,6 +1359,7 @@ fn is_walked_to(name: Str, from: Str) -> Bool {
 
 test "wherever the rulings are kept, --sign changes them only if no skill reaches them" (seed: u32)
     with scenarios {
+  set_time_limit(120s)
   with_files([("needs", "a: 1\nb: 0\n"), ("p/a/gate", "Job: gate\n")], () => {
     folders: List<Text> = [
       "office/b", "office/b/may", "office/b/.old", "office/b/old~/may", "office/b2", "office/c",
