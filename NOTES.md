@@ -23,7 +23,6 @@ None.
 
 ## Other rules
 - The allocation completes as many skills as it can, and then fills as many of the remaining places as it can.
-- Where up to 50 skills have only their own pieces and the same shared ones, the survey completes the most possible within a few seconds, and isn't cut short. That goes for any needs and reuse limit.
 - Everything below a skill's folder counts for that skill, at any depth, including linked folders. A link to the portfolio's own top folder is ignored. Linux can't follow a path of over 40 links or 4,096 bytes, so what's beyond that is noted as unreadable.
 - A skill's name has to match its folder's exactly. A skill with no folder has no evidence, and that's noted beside its shortfall. Folders that match no skill are named in the summary, and loose files at the top aren't surveyed.
 - Empty files, pipes, sockets and devices aren't evidence.
