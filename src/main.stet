@@ -119,7 +119,7 @@ fn run(options: Options) -> Outcome {
       and parsed == listed
   }
 
-  // Rule 12: only the file of rulings is saved, only if it's as it was read, and with all of that.
+  // Rule 11: only the file of rulings is saved, only if it's as it was read, and with all of that.
   claim before Snapshot.replace_if_unchanged(seen, path, saved) {
     options.rulings is some(file)
       and path == file.path()
@@ -130,7 +130,7 @@ fn run(options: Options) -> Outcome {
       and saved.starts_with(was)
   }
 
-  // Rule 13: the lines are for the named skills' counted pieces, in the survey that was just made.
+  // Rule 12: the lines are for the named skills' counted pieces, in the survey that was just made.
   claim if options.sign.is_empty() { signing.with_lines never called }
   claim before signing.counted(found, allocated, skills) {
     last signing.find_skills(names, listed) returned named
@@ -154,7 +154,7 @@ fn run(options: Options) -> Outcome {
       and whole == text
   }
 
-  // Rule 14: what's saved is that text, and a survey has accepted it.
+  // Rule 13: what's saved is that text, and a survey has accepted it.
   claim before Snapshot.replace_if_unchanged(_, _, saved) {
     last signing.with_lines returned extended
       and extended.bytes == saved

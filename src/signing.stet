@@ -43,7 +43,7 @@ pub fn find_skills(names: [Text], requirements: [Requirement]) -> List<Size> {
 
 // Returns a sign-off for each row that the report would call "counted" under these skills.
 pub fn counted(found: Survey, allocated: Allocation, skills: [Size]) -> List<SignOff> {
-  // Rule 13, and no counted piece is left out.
+  // Rule 12, and no counted piece is left out.
   claim if succeeds {
     every sign_off in result {
       skills.has(sign_off.skill) and is_counted(found, allocated, sign_off.skill, sign_off.piece)

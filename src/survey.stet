@@ -116,7 +116,7 @@ pub fn survey(
 
   claim if succeeds { merges_just_the_copies(result, scan) }
 
-  // Rule 11: a piece is signed for a skill that lists it exactly when a ruling says so.
+  // Rule 3: a piece is signed for a skill that lists it exactly when a ruling says so.
   claim if succeeds { signs_as_ruled(result, scan, given_rulings else Rulings()) }
   claim if succeeds { signs_only_what_it_files(result.problem) }
 
