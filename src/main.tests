@@ -8,6 +8,7 @@ import server/scenarios {
   CommandResult, main_host, read_file, run_command, start_command, write_file,
 }
 import ./problem { Problem }
+import ./samples { boiler, gate, pick, tap }
 
 const usual = "p --needs needs --blank form --max-uses"
 const download_mark = "[ZoneTransfer]\r\nZoneId=3\r\n"
@@ -59,9 +60,7 @@ test "a shortfall names the competing skills, and every file is accounted for" w
       spare        #5  Safety/mask.jpg
     """
 
-  with_portfolio(() => {
-    expect run_command("{usual} 1") == CommandResult { exit_code: 1, stdout: "{expected}\n" }
-  })
+  with_portfolio(() => { expect run_command("{usual} 1") == reported(1, expected) })
 }
 
 test "allowing reuse ends that shortfall" with scenarios {
@@ -105,8 +104,7 @@ test "a backup and a thumbnail cache don't complete a skill" with scenarios {
     """
 
   with_files(files, () => {
-    expect run_command("p --needs needs --max-uses 1")
-      == CommandResult { exit_code: 1, stdout: "{expected}\n" }
+    expect run_command("p --needs needs --max-uses 1") == reported(1, expected)
   })
 }
 
@@ -134,8 +132,7 @@ test "a download's mark and a shortcut don't complete a skill" with scenarios {
     """
 
   with_files(files, () => {
-    expect run_command("p --needs needs --max-uses 1")
-      == CommandResult { exit_code: 1, stdout: "{expected}\n" }
+    expect run_command("p --needs needs --max-uses 1") == reported(1, expected)
   })
 }
 
@@ -169,8 +166,7 @@ test "only the end of a name makes it a shortcut or a mark, and a form may have 
     """
 
   with_files(files, () => {
-    expect run_command("p --needs needs --max-uses 1 --blank forms")
-      == CommandResult { exit_code: 0, stdout: "{expected}\n" }
+    expect run_command("p --needs needs --max-uses 1 --blank forms") == reported(0, expected)
   })
 }
 
@@ -205,8 +201,7 @@ test "a name that only resembles clutter is evidence, and a hidden one is hidden
     """
 
   with_files(files, () => {
-    expect run_command("p --needs needs --max-uses 1")
-      == CommandResult { exit_code: 0, stdout: "{expected}\n" }
+    expect run_command("p --needs needs --max-uses 1") == reported(0, expected)
   })
 }
 
@@ -236,8 +231,7 @@ test "clutter files nothing under its skill, and a skill's own name isn't clutte
     """
 
   with_files(files, () => {
-    expect run_command("p --needs needs --max-uses 2")
-      == CommandResult { exit_code: 1, stdout: "{expected}\n" }
+    expect run_command("p --needs needs --max-uses 2") == reported(1, expected)
   })
 }
 
@@ -284,7 +278,7 @@ fn short_by_one_blank(supplied: Int) -> CommandResult {
       blank form       Welding/next.txt
     """
 
-  CommandResult { exit_code: 1, stdout: "{expected}\n" }
+  reported(1, expected)
 }
 
 fn with_report_and_form(scene: fn()) {
@@ -471,6 +465,11 @@ test "--sign refuses the neediest of the skills that share one folder" with scen
   })
 }
 
+// What a run that reports gives. `text` leaves out the report's last newline.
+fn reported(exit_code: Int, text: Str) -> CommandResult {
+  CommandResult { exit_code, stdout: "{text}\n" }
+}
+
 fn refusal(message: Str) -> CommandResult {
   CommandResult { exit_code: 2, stderr: "evidence: {message}\n" }
 }
@@ -526,7 +525,7 @@ test "a comment that ends with a carriage return doesn't hide a requirement" wit
 
   with_files(files, () => {
     command = "p --needs needs --max-uses 1"
-    expect run_command(command) == CommandResult { exit_code: 1, stdout: "{expected}\n" }
+    expect run_command(command) == reported(1, expected)
 
     write_file("needs", "# Year 1\rBrazing: 1\r\nWelding: two\r")
     expect run_command(command)
@@ -663,8 +662,6 @@ fn check_blank_folders(folders: [List<Held>; 2]) {
     }
   })
 }
-
-fn pick<T: Copy>(edit rng: random.Rng, choices: [T]) -> T { choices[rng.below(choices.size)] }
 
 // These two work on names that have no links in them.
 fn is_at_or_below(name: Str, top: Str) -> Bool { name == top or name.starts_with("{top}/") }
@@ -850,7 +847,7 @@ test "rejected contents count nowhere, under any name" with scenarios {
     """
 
   with_files(files, () => {
-    expect run_command("{with_rulings} 2") == CommandResult { exit_code: 1, stdout: "{expected}\n" }
+    expect run_command("{with_rulings} 2") == reported(1, expected)
   })
 }
 
@@ -878,7 +875,7 @@ test "contents can be rejected for one skill and signed for another" with scenar
     """
 
   with_files(files, () => {
-    expect run_command("{with_rulings} 1") == CommandResult { exit_code: 0, stdout: "{expected}\n" }
+    expect run_command("{with_rulings} 1") == reported(0, expected)
   })
 }
 
@@ -919,12 +916,9 @@ test "skills compete only for the uses that aren't signed" with scenarios {
     """
 
   with_files(files, () => {
-    expect run_command("{with_rulings} 2") == CommandResult { exit_code: 1, stdout: "{expected}\n" }
+    expect run_command("{with_rulings} 2") == reported(1, expected)
   })
 }
-
-const boiler = "679fab4fba0898be"
-const gate = "5f3999c5601d4d87"
 
 fn with_boiler_and_gate(scene: fn()) {
   files = [
@@ -1008,8 +1002,7 @@ test "a ruling on clutter, a reworked file, a blank form or another folder match
     """
 
   with_files(files, () => {
-    expect run_command("{with_rulings} 1 --blank forms")
-      == CommandResult { exit_code: 1, stdout: "{expected}\n" }
+    expect run_command("{with_rulings} 1 --blank forms") == reported(1, expected)
   })
 }
 
@@ -1104,11 +1097,9 @@ test "the summary says when the sign-offs cost a place" with scenarios {
     """
 
   with_files(files, () => {
-    expect run_command("{with_rulings} 1") == CommandResult { exit_code: 1, stdout: "{expected}\n" }
+    expect run_command("{with_rulings} 1") == reported(1, expected)
   })
 }
-
-const tap = "96620dab5fed13cd"
 
 // Checks what --sign says and leaves in the file, and that the next survey says the same.
 fn expect_signing(survey_command: Str, sign: Str, expected: CommandResult, saved: Str) {
@@ -1155,7 +1146,7 @@ test "--sign signs the pieces that counted for that skill, and no others" with s
     expect_signing(
       "{with_rulings} 2 --blank form",
       "--sign Welding",
-      CommandResult { exit_code: 0, stdout: "{expected}\n" },
+      reported(0, expected),
       saved: "sign {boiler} Welding\nsign {gate} Welding\n",
     )
   })
@@ -1199,7 +1190,7 @@ test "--sign adds just what isn't signed yet, though another skill is short" wit
     expect_signing(
       "{with_rulings} 1",
       "--sign 'Pipe work' --sign Brazing --sign 'Pipe work'",
-      CommandResult { exit_code: 1, stdout: "{expected}\n" },
+      reported(1, expected),
       saved: "{written}\nsign {tap} Pipe work\n",
     )
   })
@@ -1230,7 +1221,7 @@ test "a comment that ends with a carriage return doesn't hide a rejection" with 
     expect_signing(
       "{with_rulings} 1",
       "--sign Welding",
-      CommandResult { exit_code: 0, stdout: "{expected}\n" },
+      reported(0, expected),
       saved: "{written}\nsign 04c4ad7223bee4b7 Welding\n",
     )
   })
@@ -1264,7 +1255,7 @@ test "nothing is signed if one of the skills is short or isn't listed" with scen
       "{with_rulings} 1 {each("", "--sign Brazing")} --sign Soldering",
       "can't sign Soldering: this skill isn't in the list of needs",
     )
-    expect run_command("{with_rulings} 1") == CommandResult { exit_code: 1, stdout: "{expected}\n" }
+    expect run_command("{with_rulings} 1") == reported(1, expected)
   })
 }
 

@@ -10,6 +10,7 @@ import ./allocation
 import ./report
 import ./requirements { Requirement }
 import ./rulings
+import ./samples { pick }
 import ./survey
 
 with Fs, Disk, FileInfo, FileControl = FakeDisk.new()
@@ -364,8 +365,6 @@ type Clutter =
   | broken_link
   | folder
   | private_folder
-
-fn pick<T: Copy>(edit rng: random.Rng, choices: [T]) -> T { choices[rng.below(choices.size)] }
 
 fn in_mixed_case(edit rng: random.Rng, name: Str) -> Text {
   var mixed = ""

@@ -1,5 +1,4 @@
-const boiler = "679fab4fba0898be"
-const gate = "f9181d7e10d2e28f"
+import ./samples { boiler, witnessed_boiler }
 
 fn parse_usual(text: Str, max_uses: MaxUses = 1) -> Rulings {
   parse(text, requirements.parse("Pipe bending: 1\nWelding: 2\nSafety: 0"), max_uses)
@@ -17,7 +16,7 @@ fn refusal(text: Str, max_uses: MaxUses = 1) -> InvalidRuling? {
 expect parse_usual("").lines.is_empty()
 
 test "reads each kind of ruling, past comments, blank lines and Windows line ends" {
-  text = "\u{feff}# March\r\n\r\n  reject {boiler}  Pipe bending \r\nsign\t{boiler.upper_ascii()}\tWelding\r\nreject  {gate}"
+  text = "\u{feff}# March\r\n\r\n  reject {boiler}  Pipe bending \r\nsign\t{boiler.upper_ascii()}\tWelding\r\nreject  {witnessed_boiler}"
   expect parse_usual(text).lines.keys() == [
     :reject(0x679fab4fba0898be, 0),
     :sign(0x679fab4fba0898be, 1),
@@ -52,15 +51,16 @@ test "sign-offs are held to the limit and the need, and a repeat counts once" {
   twice = "sign {boiler} Pipe bending\nsign {boiler.upper_ascii()} Pipe bending\n"
   expect refusal("{twice}sign {boiler} Welding") == at_line(3, :over_limit)
   expect refusal("{twice}sign {boiler} Welding", max_uses: 2) is none
-  expect refusal("{twice}sign {gate} Pipe bending") == at_line(3, :over_need)
-  expect refusal("sign {gate} Safety") == at_line(1, :over_need)
+  expect refusal("{twice}sign {witnessed_boiler} Pipe bending") == at_line(3, :over_need)
+  expect refusal("sign {witnessed_boiler} Safety") == at_line(1, :over_need)
 }
 
 type Few = Int where 0 <= it <= 2
 type Verb = sign | reject | reject_everywhere
 data Drawn { verb: Verb, contents: Few, skill: Few }
 
-// The ticket's three rules, for a whole file at once. This is the model, so it shares no code.
+// Whether no sign-off in a whole file is also rejected, over the reuse limit or over its skill's
+// need. This is the model, so it shares no code.
 fn can_be_kept(drawn: [Drawn], needs: [Few], max_uses: Int) -> Bool {
   signed = Set.of(drawn.filter(one => one.verb == :sign)).keys()
   signed.all(one => {
