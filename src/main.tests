@@ -236,9 +236,10 @@ test "clutter files nothing under its skill, and a skill's own name isn't clutte
 }
 
 test "a folder at the top with a clutter name is still said to match no skill" with scenarios {
-  with_portfolio(() => {
+  with_boiler_and_gate(() => {
     write_file("p/Welding~/gate.txt", "Job: ga")
-    expect run_command("{usual} 1").stdout.contains("\nFolders that match no skill: Welding~\n")
+    result = run_command("p --needs needs --max-uses 1")
+    expect result.stdout.contains("\nFolders that match no skill: Welding~\n")
   })
 }
 
@@ -385,9 +386,18 @@ fn needs_blank(link: Str, target: Str) -> CommandResult {
 }
 
 test "every --blank is discounted, in whatever order they're given" with scenarios {
-  with_portfolio(() => {
-    write_file("forms/ladder", "ladder")
-    write_file("mask", "mask")
+  files = [
+    ("needs", "Welding: 1\nSafety: 1\n"),
+    ("form", "Job:"),
+    ("forms/ladder", "ladder"),
+    ("mask", "mask"),
+    ("p/Welding/gate.txt", "Job: gate"),
+    ("p/Welding/next job.txt", "Job:"),
+    ("p/Safety/ladder.jpg", "ladder"),
+    ("p/Safety/mask.jpg", "mask"),
+  ]
+
+  with_files(files, () => {
     blanks = each("form --blank forms --blank mask", "mask --blank form --blank forms")
     result = run_command("p --needs needs --max-uses 2 --blank {blanks}")
     expect result.exit_code == 1 and result.stdout.contains("Blank forms supplied: 3\n")
@@ -400,14 +410,13 @@ test "every --blank is discounted, in whatever order they're given" with scenari
 }
 
 test "the search goes past the quick answer, with or without --exhaustive" with scenarios {
-  with_portfolio(() => {
+  with_files([("needs", "a: 2\nb: 2\nc: 2\nd: 3\n")], () => {
     // Completing a, which comes first, would take a piece from each of the others.
-    write_file("needs", "a: 2\nb: 2\nc: 2\nd: 3\n")
     for name in ["a/1", "a/2", "b/1", "b/3", "c/2", "c/4", "d/1", "d/3", "d/4"] {
       write_file("p/{name}", name[2..])
     }
 
-    result = run_command("{usual} 1{each("", " --exhaustive")}")
+    result = run_command("p --needs needs --max-uses 1{each("", " --exhaustive")}")
     expect result.stdout.starts_with("Skills with enough evidence: 2 of 4\n")
     expect result.exit_code == 1 and not result.stdout.contains("cut short")
   })
@@ -475,7 +484,8 @@ fn refusal(message: Str) -> CommandResult {
 }
 
 test "a mistake in what the coordinator supplies gives no verdict" with scenarios {
-  with_portfolio(() => {
+  with_boiler_and_gate(() => {
+    write_file("form", "Job:")
     expect run_command("q --needs needs --max-uses 1") == refusal("q: no such file or folder")
     expect run_command("p --needs x --max-uses 1") == refusal("x: no such file or folder")
     expect run_command("{usual} 1 --blank x") == refusal("x: no such file or folder")
@@ -534,17 +544,17 @@ test "a comment that ends with a carriage return doesn't hide a requirement" wit
 }
 
 test "a second list or limit is refused, and doesn't replace the first" with scenarios {
-  with_portfolio(() => {
-    write_file("more", "Safety: 1\n")
+  with_boiler_and_gate(() => {
+    write_file("more", "Welding: 1\n")
     (option, value) = each(("--needs", "more"), ("--max-uses", "2"))
-    expect run_command("{usual} 1 {option} {value}")
+    expect run_command("p --needs needs --max-uses 1 {option} {value}")
       == refusal("{option} was given twice (see --help)")
   })
 }
 
 test "a report that can't be written gives no verdict" with scenarios {
-  with_portfolio(() => {
-    process = start_command("{usual} 2")
+  with_boiler_and_gate(() => {
+    process = start_command("p --needs needs --max-uses 1")
     process.close_output()
     expect process.wait_for_exit(1m) == 3
   })
@@ -579,9 +589,8 @@ test "any portfolio's report agrees with a model" (
   needs: [Need; 3],
   max_uses: Uses,
 ) with scenarios {
-  with_portfolio(() => {
+  with_files([("form", "blank"), ("p/unlisted/job", "Job: gate")], () => {
     write_file("needs", "a: {needs[0]}\nb: {needs[1]}\nc: {needs[2]}\n")
-    write_file("form", "blank")
     for at, (folder, content) in files {
       write_file(
         "p/{folder.name}/{content.name}-{at}{if content == :clutter { "~" } else { "" }}",
@@ -738,18 +747,13 @@ test "a copy that's emptied or overwritten at any point isn't another piece" wit
   // These take several reads to get through, so a read can see part of each.
   first = "x".repeat(300_000)
   second = "y".repeat(300_000)
-  with_portfolio(() => {
-    write_file("needs", "a: 3")
-    for (name, text) in [("1", first), ("2", second), ("3", first)] {
-      write_file("p/a/{name}", text)
-    }
-
+  with_files([("needs", "a: 3"), ("p/a/1", first), ("p/a/2", second), ("p/a/3", first)], () => {
     new_text = each("", second[..])
     operation = each(1..=90)
     (result, change) = sim.pause_at_file_operation(
       operation,
       1m,
-      () => run_command("{usual} 1"),
+      () => run_command("p --needs needs --max-uses 1"),
       _ => write_file("p/a/3", new_text),
     )
 
@@ -759,10 +763,7 @@ test "a copy that's emptied or overwritten at any point isn't another piece" wit
 }
 
 test "a blank form that's emptied at any point isn't said to have been used" with scenarios {
-  with_portfolio(() => {
-    write_file("needs", "a: 1")
-    for name in ["forms/job", "p/a/job"] { write_file(name, "Task:") }
-
+  with_files([("needs", "a: 1"), ("forms/job", "Task:"), ("p/a/job", "Task:")], () => {
     blank = each("forms", "forms/job")
     operation = each(1..=90)
     (result, change) = sim.pause_at_file_operation(
@@ -782,13 +783,19 @@ test "a blank form that's emptied at any point isn't said to have been used" wit
 }
 
 test "whichever disk call fails, no blank counts and no shortfall goes unexplained" with scenarios {
-  with_portfolio(() => {
-    // Skill a has just enough, and b has only a blank form.
-    write_file("needs", "a: 2\nb: 1\n")
-    files = [("forms/old/job", "Task:"), ("p/a/1", "1"), ("p/a/week/2", "2"), ("p/b/job", "Task:")]
-    for (name, text) in files { write_file(name, text) }
+  // Skill a has just enough, and b has only a blank form.
+  files = [
+    ("needs", "a: 2\nb: 1\n"),
+    ("form", "Job:"),
+    ("forms/old/job", "Task:"),
+    ("p/a/1", "1"),
+    ("p/a/week/2", "2"),
+    ("p/b/job", "Task:"),
+    ("p/unlisted/3", "3"),
+  ]
 
-    command = "{usual} 1 --blank forms"
+  with_files(files, () => {
+    command = "p --needs needs --max-uses 1 --blank form --blank forms"
     healthy = run_command(command)
     call = each(0..=120)
     main_host().edit_disk(disk => { disk.failing_calls = [call] })
