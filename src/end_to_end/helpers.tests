@@ -1,0 +1,29 @@
+// What the end-to-end tests share. They run the real main on a simulated machine, and each file in
+// this folder has one subject.
+import server/scenarios { CommandResult }
+import ../main
+
+pub const download_mark = "[ZoneTransfer]\r\nZoneId=3\r\n"
+
+pub fn with_files(files: [(Str, Str)], scene: fn()) {
+  scenarios.run(main.main, autostart: false, files: files.map(x => (x.0, x.1.bytes)), scene)
+}
+
+pub fn with_boiler_and_gate(scene: fn()) {
+  files = [
+    ("needs", "Brazing: 1\nWelding: 1\n"),
+    ("p/Brazing/boiler.txt", "Job: boiler\n"),
+    ("p/Welding/gate.txt", "Job: gate\n"),
+  ]
+
+  with_files(files, scene)
+}
+
+// What a run that reports gives. `text` leaves out the report's last newline.
+pub fn reported(exit_code: Int, text: Str) -> CommandResult {
+  CommandResult { exit_code, stdout: "{text}\n" }
+}
+
+pub fn refusal(message: Str) -> CommandResult {
+  CommandResult { exit_code: 2, stderr: "evidence: {message}\n" }
+}
