@@ -1,6 +1,8 @@
 // What the end-to-end tests share. They run the real main on a simulated machine, and each file in
 // this folder has one subject.
-import server/scenarios { CommandResult }
+import file_details
+import system
+import server/scenarios { CommandResult, main_host, read_file, run_command }
 import ../main
 
 pub const download_mark = "[ZoneTransfer]\r\nZoneId=3\r\n"
@@ -26,4 +28,20 @@ pub fn reported(exit_code: Int, text: Str) -> CommandResult {
 
 pub fn refusal(message: Str) -> CommandResult {
   CommandResult { exit_code: 2, stderr: "evidence: {message}\n" }
+}
+
+pub fn make_link(target: Str, at: Str) {
+  main_host().edit_disk(disk => {
+    with Fs, Disk, FileInfo, FileControl = edit disk {
+      file_details.make_symlink(system.any_path(target), system.any_path(at))
+    }
+  })
+}
+
+pub const with_rulings = "p --needs needs --rulings rulings --max-uses"
+
+pub fn expect_no_signing(command: Str, message: Str, path: Str = "rulings") {
+  before = read_file(path)
+  expect run_command(command) == refusal(message)
+  expect read_file(path) == before
 }
