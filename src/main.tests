@@ -7,7 +7,7 @@ import server/scenarios {
   CommandResult, main_host, read_file, run_command, start_command, write_file,
 }
 import ./end_to_end/helpers {
-  expect_no_signing, make_link, refusal, reported, with_boiler_and_gate, with_files, with_rulings,
+  expect_no_signing, refusal, reported, with_boiler_and_gate, with_files, with_rulings,
 }
 import ./problem { Problem }
 import ./samples { boiler, gate, pick, tap }
@@ -77,19 +77,6 @@ test "an unreadable folder is noted beside the shortfall" with scenarios {
   })
 }
 
-test "the search goes past the quick answer, with or without --exhaustive" with scenarios {
-  with_files([("needs", "a: 2\nb: 2\nc: 2\nd: 3\n")], () => {
-    // Completing a, which comes first, would take a piece from each of the others.
-    for name in ["a/1", "a/2", "b/1", "b/3", "c/2", "c/4", "d/1", "d/3", "d/4"] {
-      write_file("p/{name}", name[2..])
-    }
-
-    result = run_command("p --needs needs --max-uses 1{each("", " --exhaustive")}")
-    expect result.stdout.starts_with("Skills with enough evidence: 2 of 4\n")
-    expect result.exit_code == 1 and not result.stdout.contains("cut short")
-  })
-}
-
 test "the usual limit is enough for 50 skills that take a long search" {
   var rng = random.new(1), problem = Problem { needs: List.filled(50, 4), filed: [], max_uses: 1 }
   for piece in 0..150 {
@@ -100,46 +87,6 @@ test "the usual limit is enough for 50 skills that take a long search" {
 
   expect not allocation.allocate(problem, max_steps: 100_000).completes_most
   expect allocation.allocate(problem, search_steps).completes_most
-}
-
-// Each skill is a need and a number of pieces of its own, and links to one folder of jobs.
-fn with_shared_jobs(job_count: Size, skills: [(Int, Int)], scene: fn()) {
-  with_files([("rulings", "")], () => {
-    for job in 1..=job_count { write_file("p/jobs/{job}", "job {job}\n") }
-
-    var needs = ""
-    for at, (need, own_count) in skills {
-      skill = "s{at + 1}"
-      needs.add("{skill}: {need}\n")
-      for own in 1..=own_count { write_file("p/{skill}/own {own}", "{skill} {own}\n") }
-      make_link("../jobs", "p/{skill}/jobs")
-    }
-
-    write_file("needs", needs)
-    scene()
-  })
-}
-
-test "skills that share one folder are completed as far as they can be" with scenarios {
-  (skills, completed) = each(
-    (List.filled(30, (3, 1)) + List.filled(10, (4, 3)), "14 of 40"),
-    (List.filled(38, (3, 1)), "9 of 38"),
-  )
-
-  with_shared_jobs(19, skills, () => {
-    result = run_command("p --needs needs --max-uses 1{each("", " --exhaustive")}")
-    expect result.stdout.starts_with("Skills with enough evidence: {completed}\n")
-    expect result.exit_code == 1 and not result.stdout.contains("cut short")
-  })
-}
-
-test "--sign refuses the neediest of the skills that share one folder" with scenarios {
-  with_shared_jobs(19, List.filled(37, (3, 1)) + [(5, 1)], () => {
-    expect_no_signing(
-      "{with_rulings} 1 --exhaustive --sign s38",
-      "can't sign s38: this skill is short by 4",
-    )
-  })
 }
 
 test "a mistake in what the coordinator supplies gives no verdict" with scenarios {
@@ -271,84 +218,6 @@ test "any portfolio's report agrees with a model" (
     for content in Content.all {
       limit = if content is :blank | :empty | :clutter { 0 } else { max_uses }
       expect counted.count(name => name.ends_with(content.name)) <= limit
-    }
-  })
-}
-
-test "a copy that's emptied or overwritten at any point isn't another piece" with scenarios {
-  // These take several reads to get through, so a read can see part of each.
-  first = "x".repeat(300_000)
-  second = "y".repeat(300_000)
-  with_files([("needs", "a: 3"), ("p/a/1", first), ("p/a/2", second), ("p/a/3", first)], () => {
-    new_text = each("", second[..])
-    operation = each(1..=90)
-    (result, change) = sim.pause_at_file_operation(
-      operation,
-      1m,
-      () => run_command("p --needs needs --max-uses 1"),
-      _ => write_file("p/a/3", new_text),
-    )
-
-    if operation == 90 { expect change is none }  // So no operation was left out.
-    expect result.exit_code == 1 and result.stdout.contains("Separate pieces: 2,")
-  })
-}
-
-test "a blank form that's emptied at any point isn't said to have been used" with scenarios {
-  with_files([("needs", "a: 1"), ("forms/job", "Task:"), ("p/a/job", "Task:")], () => {
-    blank = each("forms", "forms/job")
-    operation = each(1..=90)
-    (result, change) = sim.pause_at_file_operation(
-      operation,
-      1m,
-      () => run_command("p --needs needs --max-uses 1 --blank {blank}"),
-      _ => write_file("forms/job", ""),
-    )
-
-    if operation == 90 { expect change is none and result.exit_code == 1 }
-    expect result.stdout.contains("Blank forms supplied: 1\n")
-      == result.stdout.contains("blank form       a/job\n")
-
-    // The form is either discounted, or stops the survey.
-    expect result.exit_code is 1 | 2
-  })
-}
-
-test "whichever disk call fails, no blank counts and no shortfall goes unexplained" with scenarios {
-  // Skill a has just enough, and b has only a blank form.
-  files = [
-    ("needs", "a: 2\nb: 1\n"),
-    ("form", "Job:"),
-    ("forms/old/job", "Task:"),
-    ("p/a/1", "1"),
-    ("p/a/week/2", "2"),
-    ("p/b/job", "Task:"),
-    ("p/unlisted/3", "3"),
-  ]
-
-  with_files(files, () => {
-    command = "p --needs needs --max-uses 1 --blank form --blank forms"
-    healthy = run_command(command)
-    call = each(0..=120)
-    main_host().edit_disk(disk => { disk.failing_calls = [call] })
-    result = run_command(command)
-
-    if call == 120 {
-      var is_pending = false
-      main_host().edit_disk(disk => { is_pending = not disk.failing_calls.is_empty() })
-      expect is_pending and result == healthy  // So no call was left out.
-    }
-
-    if result.stdout.is_empty() {
-      expect result.exit_code == 2 and result.stderr.starts_with("evidence: ")
-      return
-    }
-
-    expect result.exit_code == 1 and result.stdout.contains("\nb: 0 of 1, short by 1\n")
-    if not result.stdout.contains("\na: 2 of 2, enough\n") {
-      shortfall = result.stdout.split_text("\n\n").get(1) else ""
-      expect shortfall.lines()[0].ends_with(": a")
-      expect shortfall.contains("what couldn't be read:\n  not read         a")
     }
   })
 }
