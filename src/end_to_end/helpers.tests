@@ -45,3 +45,7 @@ pub fn expect_no_signing(command: Str, message: Str, path: Str = "rulings") {
   expect run_command(command) == refusal(message)
   expect read_file(path) == before
 }
+
+// A few minutes' search found these two, so an apprentice could find such a pair too.
+pub const twins = ["Job: a4accabac03cfe5e\n", "Job: 649bcd2ab38de085\n"]
+pub const twins_fingerprint = "cf08d0597a74a1e6"
