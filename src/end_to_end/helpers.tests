@@ -49,3 +49,7 @@ pub fn expect_no_signing(command: Str, message: Str, path: Str = "rulings") {
 // A few minutes' search found these two, so an apprentice could find such a pair too.
 pub const twins = ["Job: a4accabac03cfe5e\n", "Job: 649bcd2ab38de085\n"]
 pub const twins_fingerprint = "cf08d0597a74a1e6"
+
+// There are few of each, so that generated portfolios have many copies.
+pub type Folder = a | b | c
+pub type Content = blank | empty | clutter | one | two | three | four
