@@ -70,6 +70,90 @@ test "an unreadable folder is noted beside the shortfall" with scenarios {
   })
 }
 
+test "a skill has only the folder with exactly its name, and may need nothing" with scenarios {
+  files = [
+    ("needs", "\u{feff}Unit 2: Brazing: 1\nWelding: 1\nSafety: 0\n"),
+    ("p/Unit 2: Brazing/boiler.txt", "Job: boiler\n"),
+    ("p/Unit 2: Brazing/next.txt", ""),
+    ("p/welding/gate.txt", "Job: gate\n"),
+    ("p/Safety/tank.txt", "Job: tank\n"),
+    ("p/rail.txt", "Job: rail\n"),
+  ]
+
+  expected = """
+    Skills with enough evidence: 2 of 3
+    Required places filled: 1 of 2
+    Separate pieces: 2, each usable for 1 skill
+    Blank forms supplied: 0
+    Folders that match no skill: welding
+
+    Shortfall of 1: Welding
+      It needs 1, and its evidence can supply 0.
+      There may be more evidence in what couldn't be read:
+      not read         Welding (there's no such folder)
+
+    Unit 2: Brazing: 1 of 1, enough
+      counted      #1  Unit 2: Brazing/boiler.txt
+      ignored          Unit 2: Brazing/next.txt (empty)
+
+    Welding: 0 of 1, short by 1
+      not read         Welding (there's no such folder)
+
+    Safety: 0 of 0, enough
+      spare        #2  Safety/tank.txt
+    """
+
+  with_files(files, () => {
+    expect run_command("p --needs needs --max-uses 1") == reported(1, expected)
+  })
+}
+
+test "groups that compete for different pieces each get a shortfall" with scenarios {
+  files = [
+    ("needs", "Brazing: 3\nCutting: 1\nDrilling: 1\nWelding: 2\n"),
+    ("p/Brazing/boiler.txt", "Job: boiler\n"),
+    ("p/Brazing/gate.txt", "Job: gate\n"),
+    ("p/Cutting/rail.txt", "Job: rail\n"),
+    ("p/Drilling/rail.txt", "Job: rail\n"),
+    ("p/Welding/boiler.txt", "Job: boiler\n"),
+    ("p/Welding/gate.txt", "Job: gate\n"),
+  ]
+
+  expected = """
+    Skills with enough evidence: 2 of 4
+    Required places filled: 3 of 7
+    Separate pieces: 3, each usable for 1 skill
+    Blank forms supplied: 0
+
+    Shortfall of 3, in competing skills: Brazing, Welding
+      Together they need 5, and their evidence can supply 2.
+      contested    #1  Brazing/boiler.txt (filed under Brazing, Welding)
+      contested    #2  Brazing/gate.txt (filed under Brazing, Welding)
+
+    Shortfall of 1, in competing skills: Cutting, Drilling
+      Together they need 2, and their evidence can supply 1.
+      contested    #3  Cutting/rail.txt (filed under Cutting, Drilling)
+
+    Brazing: 0 of 3, short by 3
+      elsewhere    #1  Brazing/boiler.txt (serves Welding)
+      elsewhere    #2  Brazing/gate.txt (serves Welding)
+
+    Cutting: 1 of 1, enough
+      counted      #3  Cutting/rail.txt
+
+    Drilling: 0 of 1, short by 1
+      elsewhere    #3  Drilling/rail.txt (serves Cutting)
+
+    Welding: 2 of 2, enough
+      counted      #1  Welding/boiler.txt
+      counted      #2  Welding/gate.txt
+    """
+
+  with_files(files, () => {
+    expect run_command("p --needs needs --max-uses 1") == reported(1, expected)
+  })
+}
+
 test "a mistake in what the coordinator supplies gives no verdict" with scenarios {
   with_boiler_and_gate(() => {
     write_file("form", "Job:")
@@ -127,6 +211,17 @@ test "a comment that ends with a carriage return doesn't hide a requirement" wit
     write_file("needs", "# Year 1\rBrazing: 1\r\nWelding: two\r")
     expect run_command(command)
       == refusal("needs:3: the number of pieces has to be a whole number, 0 or more")
+  })
+}
+
+test "a comment takes a whole line, even one that looks like a skill" with scenarios {
+  files = [
+    ("needs", "#2 Safety: 3\nWelding: 1 # from May\n"),
+    ("p/Welding/gate.txt", "Job: gate\n"),
+  ]
+  with_files(files, () => {
+    expect run_command("p --needs needs --max-uses 1")
+      == refusal("needs:2: the number of pieces has to be a whole number, 0 or more")
   })
 }
 

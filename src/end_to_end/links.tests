@@ -1,12 +1,12 @@
 // Where symbolic links may lead: out of the blank forms, and from a skill to the file of rulings.
 import random
 import server/scenarios { CommandResult, main_host, read_file, run_command, write_file }
-import ./helpers { expect_no_signing, make_link, refusal, with_boiler_and_gate, with_files }
+import ./helpers {
+  expect_no_signing, in_portfolio, make_link, refusal, with_boiler_and_gate, with_files,
+}
 import ../samples { gate, pick }
 
 with scenarios
-
-const in_portfolio = "can't add to the file of rulings: it's part of the portfolio"
 
 fn needs_blank(link: Str, target: Str) -> CommandResult {
   refusal(
@@ -117,6 +117,18 @@ test "--sign doesn't change a hidden file or clutter in a linked folder" {
     write_file(path, "")
     (target, link) = each(("../office/b", "p/b"), ("../../office/b", "p/a/more"))
     make_link(target, link)
+    expect_no_signing(
+      "p --needs needs --max-uses 1 --linked office --rulings {path} --sign a",
+      in_portfolio,
+      path,
+    )
+  })
+}
+
+test "--sign doesn't change a file that's alone, two folders below a skill's link" {
+  path = "office/b/may/.r"
+  with_files([("needs", "a: 1\nb: 0\n"), ("p/a/gate", "Job: gate\n"), (path[..], "")], () => {
+    make_link("../office/b", "p/b")
     expect_no_signing(
       "p --needs needs --max-uses 1 --linked office --rulings {path} --sign a",
       in_portfolio,

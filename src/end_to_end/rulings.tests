@@ -160,6 +160,33 @@ test "the summary says when the sign-offs cost a place" {
   })
 }
 
+test "a signed piece that leaves its skill's folder frees its use" {
+  files = [
+    ("needs", "Brazing: 1\nWelding: 1\n"),
+    ("rulings", "sign 679fab4fba0898be Brazing\n"),
+    ("p/Brazing/tank.txt", "Job: tank\n"),
+    ("p/Welding/boiler.txt", "Job: boiler\n"),
+  ]
+
+  expected = """
+    Skills with enough evidence: 2 of 2
+    Required places filled: 2 of 2
+    Separate pieces: 2, each usable for 1 skill
+    Blank forms supplied: 0
+    Line 1 of the rulings matches nothing: sign 679fab4fba0898be Brazing
+
+    Brazing: 1 of 1, enough
+      counted      #1  Brazing/tank.txt [9c93c546c3bad4b2]
+
+    Welding: 1 of 1, enough
+      counted      #2  Welding/boiler.txt [679fab4fba0898be]
+    """
+
+  with_files(files, () => {
+    expect run_command("{with_rulings} 1") == reported(0, expected)
+  })
+}
+
 test "a ruling on clutter, a reworked file, a blank form or another folder matches nothing" {
   files = [
     ("needs", "Brazing: 1\nWelding: 3\n"),
@@ -225,6 +252,30 @@ test "each line that matches nothing is given as written, and in order" {
   })
 }
 
+test "a tab is shown in a ruling, but not in a name" {
+  files = [
+    ("needs", "Welding: 1\n"),
+    ("rulings", "reject\t9c93c546c3bad4b2\tWelding\nreject 9c93c546c3bad4b2 Welding\n"),
+    ("p/Welding/my\tgate.txt", "Job: gate\n"),
+  ]
+
+  expected = """
+    Skills with enough evidence: 1 of 1
+    Required places filled: 1 of 1
+    Separate pieces: 1, each usable for 1 skill
+    Blank forms supplied: 0
+    Line 1 of the rulings matches nothing: reject\t9c93c546c3bad4b2\tWelding
+    Line 2 of the rulings matches nothing: reject 9c93c546c3bad4b2 Welding
+
+    Welding: 1 of 1, enough
+      counted      #1  Welding/my\u{fffd}gate.txt [5f3999c5601d4d87]
+    """
+
+  with_files(files, () => {
+    expect run_command("{with_rulings} 1") == reported(0, expected)
+  })
+}
+
 test "rulings that can't be read or kept give no verdict" {
   with_boiler_and_gate(() => {
     command = "{with_rulings} 1"
@@ -256,6 +307,17 @@ test "a ruling that fits two different pieces is refused" {
     write_file("rulings", "reject {gate}\n{verb} {twins_fingerprint} {skill}\n")
     expect run_command("{with_rulings} 1") == fits_two_pieces(2)
   })
+}
+
+test "a ruling that fits two pieces is refused by its line's number, counting comments" {
+  files = [
+    ("needs", "Welding: 1\n"),
+    ("rulings", "# March\nreject {twins_fingerprint}\n"[..]),
+    ("p/Welding/a.txt", twins[0]),
+    ("p/Welding/b.txt", twins[1]),
+  ]
+
+  with_files(files, () => { expect run_command("{with_rulings} 1") == fits_two_pieces(2) })
 }
 
 test "a ruling doesn't fit a blank form or another skill's piece that has its fingerprint" {

@@ -5,8 +5,8 @@ import random
 import sha256
 import server/scenarios { CommandResult, read_file, run_command, write_file }
 import ./helpers {
-  Content, Folder, expect_no_signing, refusal, reported, twins, with_boiler_and_gate, with_files,
-  with_rulings,
+  Content, Folder, expect_no_signing, in_portfolio, refusal, reported, twins, with_boiler_and_gate,
+  with_files, with_rulings,
 }
 import ../samples { boiler, gate, pick, tap }
 
@@ -240,6 +240,25 @@ test "--sign changes neither the portfolio nor a blank form" {
     result = run_command("{command} --sign Welding")
     expect result.exit_code == 0 and result == run_command(command)
     expect read_file(path) == "sign {gate} Welding"
+  })
+}
+
+test "rulings that are kept in the portfolio can be read, though not added to" {
+  files = [("needs", "Welding: 1\n"), ("p/rulings", ""), ("p/Welding/gate.txt", "Job: gate\n")]
+  expected = """
+    Skills with enough evidence: 1 of 1
+    Required places filled: 1 of 1
+    Separate pieces: 1, each usable for 1 skill
+    Blank forms supplied: 0
+
+    Welding: 1 of 1, enough
+      counted      #1  Welding/gate.txt [5f3999c5601d4d87]
+    """
+
+  with_files(files, () => {
+    command = "p --needs needs --max-uses 1 --rulings p/rulings"
+    expect_no_signing("{command} --sign Welding", in_portfolio, "p/rulings")
+    expect run_command(command) == reported(0, expected)
   })
 }
 
