@@ -1,6 +1,7 @@
 #!/bin/sh
 # Surveys far more than a real portfolio holds: 600 skills and 120,000 files.
 set -eu
+. "$(dirname "$0")/helpers.sh"
 
 # The skills form a ring, and each has 100 pieces in common with the next. They need 120 each, so
 # five in a row can be completed, and then one has to go without.
@@ -19,9 +20,7 @@ awk 'BEGIN {
   }
 }'
 
-code=0
-"$PROGRAM" p --needs needs --max-uses 1 > out || code=$?
-[ "$code" = 1 ]
+survey 1 p --max-uses 1
 
 cat > expected <<END
 Skills with enough evidence: 500 of 600
@@ -36,10 +35,10 @@ head -n 5 out | diff expected -
 
 # Signs all 60,000 pieces where they counted, and rejects them everywhere else.
 : > rulings
-"$PROGRAM" p --needs needs --max-uses 1 --rulings rulings > out || [ $? = 1 ]
+survey 1 p --max-uses 1 --rulings rulings
 sed -n -e 's|^  counted .*  \(.*\)/.*\[\(.*\)\]$|sign \2 \1|p' \
   -e 's|^  elsewhere .*  \(.*\)/.*\[\(.*\)\]$|reject \2 \1|p' out > rulings
-"$PROGRAM" p --needs needs --max-uses 1 --rulings rulings > out || [ $? = 1 ]
+survey 1 p --max-uses 1 --rulings rulings
 head -n 5 out | diff expected -
 [ "$(grep -c '^  signed' out)" = 60000 ]
 [ "$(grep -c '^  rejected' out)" = 60000 ]
@@ -48,7 +47,9 @@ head -n 5 out | diff expected -
 names=$(sed -n 's|^\([0-9]*\): 120 of 120, enough$|--sign \1|p' out)
 grep '^sign' rulings > copied
 : > rulings
-"$PROGRAM" p --needs needs --max-uses 1 --rulings rulings $names > out || [ $? = 1 ]
+survey 1 p --max-uses 1 --rulings rulings $names
 cmp copied rulings
 [ "$(grep -c '^  signed' out)" = 60000 ]
-"$PROGRAM" p --needs needs --max-uses 1 --rulings rulings | cmp - out
+mv out signed
+survey 1 p --max-uses 1 --rulings rulings
+cmp signed out

@@ -1,24 +1,7 @@
 #!/bin/sh
-# Runs the built program, $PROGRAM, on a real disk. It starts in an empty folder.
+# Tells evidence from copies, links, clutter and blank forms, on a real disk.
 set -eu
-
-# Runs a survey, saves its report in the file out, and checks its exit code.
-survey() {
-  expected_code=$1
-  shift
-  code=0
-  "$PROGRAM" --needs needs "$@" > out 2> err || code=$?
-  if [ "$code" != "$expected_code" ]; then
-    echo "$*: expected exit code $expected_code, but got $code: $(cat err out)"
-    exit 1
-  fi
-}
-
-expect_text() {
-  grep -qF -- "$1" out || { echo "expected '$1', but got: $(cat out)"; exit 1; }
-}
-
-snapshot() { ls -lRA --full-time p; }
+. "$(dirname "$0")/helpers.sh"
 
 # One report under six names, among things that aren't evidence.
 mkdir -p p/a/week p/b p/photos forms camera
@@ -37,7 +20,7 @@ ln -s gone p/b/broken
 mkfifo p/a/pipe
 printf 'a: 1\nb: 1\n' > needs
 
-snapshot > before
+snapshot p > before
 survey 1 p --blank forms --max-uses 1
 expect_text 'Separate pieces: 1,'
 expect_text 'Shortfall of 1, in competing skills: a, b'
@@ -47,7 +30,7 @@ expect_text 'b/broken (a broken link to gone)'
 expect_text 'a/pipe (not an ordinary file)'
 [ "$(grep -c '^  duplicate' out)" = 4 ]
 survey 0 p --blank forms --max-uses 2
-snapshot | diff before -
+snapshot p | diff before -
 
 # Clutter only adds its own rows. It isn't followed, so a link out draws no complaint.
 survey 1 p --blank forms --max-uses 1
@@ -99,22 +82,21 @@ mkdir templates
 echo 'Task:' > templates/task
 ln -s ../templates/task forms/task
 survey 2 p --blank forms --max-uses 1
-grep -qF 'forms/task (a link to ../templates/task, which is private or needs --blank)' err
+expect_error 'forms/task (a link to ../templates/task, which is private or needs --blank)'
 rm forms/task
 
 # So does one into the portfolio, which would otherwise discount real evidence.
 for target in ../p/a/report ../p; do
   ln -s "$target" forms/example
   survey 2 p --blank forms --max-uses 1
-  grep -qF "forms/example (a link to $target, which is private or needs --blank)" err
+  expect_error "forms/example (a link to $target, which is private or needs --blank)"
   rm forms/example
 done
 
 # A folder with no forms stops the survey, though another has some.
 mkdir 'shared drive'
 survey 2 p --blank forms --blank 'shared drive' --max-uses 1
-[ ! -s out ]
-grep -qF 'shared drive: there are no blank forms' err
+expect_error 'shared drive: there are no blank forms'
 
 # The blank forms may be kept in the portfolio.
 mv forms p/forms

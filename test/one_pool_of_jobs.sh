@@ -1,6 +1,7 @@
 #!/bin/sh
 # Surveys 50 skills that all link to one folder of 2,000 jobs, and need most of them.
 set -eu
+. "$(dirname "$0")/helpers.sh"
 
 # The first 25 skills want 1,900 of the jobs each. The rest need more pieces, but want only 1,700.
 mkdir -p p/jobs
@@ -17,13 +18,9 @@ BEGIN {
 expect_completed() {
   count=$1
   shift
-  code=0
-  "$PROGRAM" p --needs needs --max-uses 30 --rulings rulings "$@" > out || code=$?
-  if [ "$code" != 1 ] || grep -q 'cut short' out ||
-    [ "$(head -n 1 out)" != "Skills with enough evidence: $count of 50" ]; then
-    echo "$*: got exit code $code: $(head -n 7 out | cut -c 1-100)"
-    exit 1
-  fi
+  survey 1 p --max-uses 30 --rulings rulings "$@"
+  [ "$(head -n 1 out)" = "Skills with enough evidence: $count of 50" ] || fail "expected $count"
+  if grep -q 'cut short' out; then fail 'the search was cut short'; fi
 }
 
 # There are 60,000 uses. The second 25 take 42,500, which leaves enough for 9 of the first.
