@@ -10,8 +10,9 @@ import ./problem { MaxUses }
 import ./report
 import ./requirements { Invalid }
 import ./rulings { InvalidRuling, Rulings }
-import ./signing { CannotSign }
-import ./survey { Scan }
+import ./scanning { scan_portfolio }
+import ./signing { CannotSave, CannotSign }
+import ./survey
 import ./walk
 
 // Decides which skills have enough separate pieces of evidence. PORTFOLIO has a folder for each.
@@ -44,8 +45,6 @@ table Outcome | exit_code: u8 {
   lost_output | 3
 }
 
-data CannotSave { reason: Text }
-
 // This is 5 to 30 seconds' work. Counting steps, and not time, gives one report on any machine.
 const search_steps = 500_000_000
 
@@ -55,16 +54,16 @@ claim never uses Snapshot.replace_if_unchanged except [run]
 
 claim before Snapshot.replace_if_unchanged(_, path, _) {
   not Snapshot.replace_if_unchanged called
-    and last Scan.includes(scan, file) returned false
+    and last signing.is_in_portfolio(file, scan) returned false
     and file == path
-    and last survey.scan_portfolio returned scanned
+    and last scan_portfolio returned scanned
     and identical(scanned, scan)
 }
 
 fn run(options: Options) -> Outcome {
   // The survey gets the coordinator's portfolio, list and limit, and just the blanks supplied.
   claim before survey.survey(scan, listed, _, max_uses, _) {
-    last survey.scan_portfolio(portfolio, skills) returned scanned
+    last scan_portfolio(portfolio, skills) returned scanned
       and identical(scanned, scan)
       and portfolio == options.portfolio.path()
       and skills == listed
@@ -166,10 +165,10 @@ fn run(options: Options) -> Outcome {
 
   // New lines are saved before they're reported, and nothing is refused once they have been.
   claim before report.report(_, _) {
-    if signing.with_lines called { replace_text returned _ }
+    if signing.with_lines called { signing.replace_text returned _ }
   }
 
-  claim if replace_text returned _ { succeeds and result != :no_survey }
+  claim if signing.replace_text returned _ { succeeds and result != :no_survey }
 
   // The report gets that survey, and the allocation of its pieces, which had no limit on the search
   // if it's exhaustive.
@@ -211,7 +210,7 @@ fn run(options: Options) -> Outcome {
   // The runtime is what lets links into these. A mistyped one would only show up as a shortfall.
   for folder in options.linked { _ = walk.Tree.open(folder.path()) }
 
-  scan = survey.scan_portfolio(options.portfolio.path(), required)
+  scan = scan_portfolio(options.portfolio.path(), required)
   max_steps: Int? = if options.exhaustive { none } else { search_steps }
   var found = survey.survey(scan, required, blanks, options.max_uses, ruled)
   var allocated = allocation.allocate(found.problem, max_steps)
@@ -230,7 +229,8 @@ fn run(options: Options) -> Outcome {
     }
 
     allocated = allocation.allocate(found.problem, max_steps)
-    save_rulings(options, scan, written, extended)
+    file = options.rulings else panic("--sign needs --rulings")
+    signing.save(file.path(), written, extended, scan, supplied)
   }
 
   io.write_stdout(report.report(found, allocated)) catch e {
@@ -238,40 +238,6 @@ fn run(options: Options) -> Outcome {
   }
 
   if allocated.groups.is_empty() { :enough } else { :shortfall }
-}
-
-fn save_rulings(options: Options, scan: Scan, written: Str, extended: Str) {
-  file = options.rulings else panic("--sign needs --rulings")
-  path = file.path()
-  {
-    if io.stat(path)?.kind != :file { fail CannotSave { reason: "it isn't an ordinary file" } }
-    if scan.includes(path) { fail CannotSave { reason: "it's part of the portfolio" } }
-    for form in options.blank {
-      if io.is_within(path, form.path()) {
-        fail CannotSave { reason: "it's among the blank forms" }
-      }
-    }
-
-    replace_text(path, written, extended)
-  } catch io.Error(failure) {
-    fail CannotSave { reason: failure.unquoted() }
-  }
-}
-
-// Replaces the whole file, since a crash while appending could leave some of the lines. It has to
-// be as it was read, or a ruling that was made meanwhile would be lost.
-fn replace_text(path: Path, written: Str, extended: Str) {
-  Snapshot { bytes: copy written.bytes }.replace_if_unchanged(path, extended) catch failure {
-    // The last step, which syncs the folder, can fail with the lines in place. Another run may have
-    // seen them by now, so they aren't taken back.
-    now = io.read(path) catch _ { fail failure }
-    if not now.starts_with(extended) { fail failure }
-    io.sync_parent(path) catch e {
-      io.print_error(
-        "evidence: the lines were added, but a power cut could undo that: {e.unquoted()}"
-      )
-    }
-  }
 }
 
 fn complain(outcome: Outcome, message: Str) -> Outcome {

@@ -11,6 +11,7 @@ import ./report
 import ./requirements { Requirement }
 import ./rulings
 import ./samples { pick }
+import ./scanning { scan_portfolio }
 import ./survey
 
 with Fs, Disk, FileInfo, FileControl = FakeDisk.new()
@@ -327,7 +328,7 @@ fn Portfolio.surveyed(self) -> Text {
   required = Skill.all.map(skill => Requirement { skill: skill.name, need: @needs[Int(skill)] })
   ruled = rulings.parse(@rulings.map(ruling => ruling.line()).join("\n"), required, @max_uses)
   blanks = Set.of([sha256.sha256("blank")])
-  scan = survey.scan_portfolio(top, required)
+  scan = scan_portfolio(top, required)
   found = survey.survey(scan, required, blanks, @max_uses, if @has_rulings { ruled } else { none })
   report.report(found, allocation.allocate(found.problem))
 }

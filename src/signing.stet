@@ -1,15 +1,21 @@
-// Works out the lines that --sign adds to the file of rulings.
+// Works out the lines that --sign adds to the file of rulings, and saves them.
+import file_changes { Snapshot }
+import file_details
+import io
 import ./allocation { Allocation }
 import ./list_file
 import ./requirements { Requirement }
 import ./rulings { InvalidRuling, Mistake }
+import ./scanning { Scan }
 import ./survey { Survey }
+import ./walk { Found }
 
 pub data SignOff { skill: Size, piece: Size }
 
 // `refused` is what a survey would say of one of the skill's new lines.
 pub type Obstacle = unlisted | short(by: Int) | refused(Mistake)
 pub data CannotSign { skill: Text, why: Obstacle }
+pub data CannotSave { reason: Text }
 
 pub fn Obstacle.message(self) -> Text {
   match self {
@@ -106,6 +112,80 @@ pub fn blame(invalid: InvalidRuling, text: Str, found: Survey, sign_offs: [SignO
   from_end = list_file.lines(text).count(line => line.number >= invalid.line_number)
   sign_off = sign_offs[sign_offs.size - from_end]
   CannotSign { skill: found.skills[sign_off.skill].name, why: :refused(invalid.mistake) }
+}
+
+// Saves the longer text, unless the file is one that mustn't be changed.
+pub fn save(path: Path, written: Str, extended: Str, scan: Scan, blank_paths: [Path]) {
+  {
+    if io.stat(path)?.kind != :file { fail CannotSave { reason: "it isn't an ordinary file" } }
+    if is_in_portfolio(path, scan) { fail CannotSave { reason: "it's part of the portfolio" } }
+    for blank_path in blank_paths {
+      if io.is_within(path, blank_path) { fail CannotSave { reason: "it's among the blank forms" } }
+    }
+
+    replace_text(path, written, extended)
+  } catch io.Error(failure) {
+    fail CannotSave { reason: failure.unquoted() }
+  }
+}
+
+// Whether saving this file would change the portfolio, including what its skills' folders link to.
+fn is_in_portfolio(file: Path, scan: Scan) -> Bool {
+  if io.is_within(file, scan.tree.top) { return true }
+
+  // The names that may lead to the file, or to a folder above it.
+  var names = Set<Text>()
+  stat = io.stat(file) else fail io.error(file, :missing)
+  for entries in scan.folders {
+    for entry in entries {
+      if may_lead_to(entry.found, stat) { names.add(entry.name) }
+
+      // A folder that was listed has no entry of its own, so it's known by the names below it. The
+      // file's is one of those, or is below one, even if it's hidden or clutter.
+      var below = entry.name[..]
+      while below.cut_last('/') is (folder, some(_)) and not names.has(folder) {
+        names.add(folder)
+        below = folder
+      }
+    }
+  }
+
+  // Only a symbolic link leads out of the portfolio. A hard link keeps its contents through a save.
+  names.any(name => {
+    path = scan.tree.path_of(name)
+    file_details.metadata(path, follow: false)?.kind == :link and io.is_within(file, path)
+  })
+}
+
+// Whether what the walk found could be this file, or a folder that has it. This saves asking the
+// disk about every name.
+fn may_lead_to(found: Found, file: io.Stat) -> Bool {
+  match found {
+    :file(listed) => listed.is_same_file(file)
+    // The walk keeps no Stat for an empty file, so if the rulings are empty, it could be them.
+    :omitted(:empty) => file.size == 0
+    // The walk also says this of a skill whose own name is a link to a file, such as the rulings.
+    :omitted(:no_folder) => true
+    // It couldn't be listed, so no name below it was found.
+    :omitted(:unreadable_folder(_)) => true
+    :omitted(_) => false
+  }
+}
+
+// Replaces the whole file, since a crash while appending could leave some of the lines. It has to
+// be as it was read, or a ruling that was made meanwhile would be lost.
+fn replace_text(path: Path, written: Str, extended: Str) {
+  Snapshot { bytes: copy written.bytes }.replace_if_unchanged(path, extended) catch failure {
+    // The last step, which syncs the folder, can fail with the lines in place. Another run may have
+    // seen them by now, so they aren't taken back.
+    now = io.read(path) catch _ { fail failure }
+    if not now.starts_with(extended) { fail failure }
+    io.sync_parent(path) catch e {
+      io.print_error(
+        "evidence: the lines were added, but a power cut could undo that: {e.unquoted()}"
+      )
+    }
+  }
 }
 
 // The rest of this file has the terms that the claims use. None of it is run.

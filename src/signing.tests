@@ -1,7 +1,11 @@
+import system { FakeDisk }
 import ./allocation
 import ./problem { Problem }
 import ./requirements
+import ./scanning { scan_portfolio }
 import ./survey { Item, Skill }
+
+with Fs, Disk, FileInfo, FileControl = FakeDisk.new()
 
 fn skill_with(name: Str, pieces: [Size]) -> Skill {
   Skill { name, items: pieces.map(piece => Item { name: "{name}/{piece}", status: :piece(piece) }) }
@@ -67,4 +71,32 @@ test "a refused line is blamed on its own skill" {
   invalid = InvalidRuling { line_number: line_count + new_line, mistake: :over_need }
   expect blame(invalid, with_lines(written, surveyed(), sign_offs), surveyed(), sign_offs)
     == CannotSign { skill, why: :refused(:over_need) }
+}
+
+test "a portfolio includes what's in it and what its skills link to, empty or not" {
+  text = each("", "report")
+  included: List<Path> = ["top/loose", "top/.hidden", "top/a/1", "camera/1", "scanner/1"]
+  excluded: List<Path> = ["top 2/1", "camera/2", "hard"]
+  for path in included + excluded { Fs.write_file(path.display(), text) }
+  file_details.make_symlink("../../camera/1", "top/a/2")
+  file_details.make_symlink("../../scanner", "top/a/3")
+  file_details.make_hard_link("hard", "top/a/4")
+  file_details.make_symlink("top/loose", "alias")
+
+  scan = scan_portfolio("top", [Requirement { skill: "a", need: 1 }])
+  for path in included + ["alias"] { expect is_in_portfolio(path, scan) }
+  for path in excluded { expect not is_in_portfolio(path, scan) }
+}
+
+test "a portfolio includes what's in a linked folder that can't be listed" {
+  for name in ["top/a/1", "drop box/.r", "office/r"] { Fs.write_file(name, "report") }
+  file_details.make_symlink("../../drop box", "top/a/2")
+  file_details.make_symlink("1/nothing", "top/a/3")
+  io.make_folders("top/a/closed")
+  file_details.chmod("drop box", 0o300)
+  file_details.chmod("top/a/closed", 0)
+
+  skills = [Requirement { skill: "a", need: 1 }, Requirement { skill: "missing", need: 1 }]
+  scan = scan_portfolio("top", skills)
+  expect is_in_portfolio("drop box/.r", scan) and not is_in_portfolio("office/r", scan)
 }

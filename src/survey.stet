@@ -1,14 +1,12 @@
 // Works out what each name in each skill's folder is: a piece, a blank form, rejected, or none of
-// those.
-import file_details
-import io
-import ./contents { Contents }
+// those. It goes by a scan, and doesn't touch the disk.
 import ./list_file { Line }
 import ./pieces { Digest, Filing }
 import ./problem { MaxUses, Problem }
 import ./requirements { Requirement }
 import ./rulings { Fingerprint, Rulings, fingerprint_of }
-import ./walk { Entry, Found, Omission, Tree }
+import ./scanning { Scan }
+import ./walk { Entry, Found, Omission }
 
 pub type Status = piece(Size) | blank_form | rejected(Fingerprint) | omitted(Omission)
 pub data Item { name: Text, status: Status }
@@ -21,75 +19,6 @@ pub data Survey {
   other_folders: List<Text>,                // those that aren't named for any listed skill
   fingerprints: List<Fingerprint>? = none,  // for each piece, if there's a file of rulings
   unmatched: List<Line> = [],               // the rulings that match nothing
-}
-
-// What's on the disk: the entries in each skill's folder, and the contents of those that are files.
-pub type Scan {
-  tree: Tree,
-  folders: List<List<Entry>>,
-  contents: Map<io.Stat, Contents>,
-  other_folders: List<Text>,
-}
-
-// Reads the portfolio. One scan can be surveyed under different rulings.
-pub fn scan_portfolio(portfolio: Path, requirements: [Requirement]) -> Scan {
-  // Each skill gets what's in its own folder, in that portfolio.
-  claim if succeeds { result.folders.size == requirements.size }
-  claim if succeeds {
-    last Tree.open(top, bounds) returned tree
-      and top == portfolio
-      and bounds is none
-      and every skill, entries in result.folders {
-        any Tree.walk_folder(walked_tree, name) returned walked {
-          walked_tree == tree and name == requirements[skill].skill and walked == entries
-        }
-      }
-  }
-
-  claim if succeeds {
-    last contents.read_each returned hashed and hashed == result.contents
-  }
-
-  tree = Tree.open(portfolio)
-  listed = Set.of(requirements.map(requirement => requirement.skill))
-  other_folders = tree.names().filter(name => not listed.has(name) and tree.is_folder(name))
-
-  folders = requirements.map(requirement => tree.walk_folder(requirement.skill))
-  contents_by_file = contents.read_each(tree, folders.join([]))
-  Scan { tree, folders, contents: contents_by_file, other_folders }
-}
-
-// Whether saving this file would change the portfolio, including what its skills' folders link to.
-pub fn Scan.includes(self, file: Path) -> Bool {
-  if io.is_within(file, @tree.top) { return true }
-
-  // The names that may lead to the file, or to a folder above it.
-  var places = Set<Text>()
-  stat = io.stat(file) else fail io.error(file, :missing)
-  for entries in @folders {
-    for entry in entries {
-      may_lead_to_it = match entry.found {
-        :file(listed) => listed.is_same_file(stat)
-        :omitted(:empty) => stat.size == 0
-        :omitted(why) => why is :no_folder | :unreadable_folder(_)
-      }
-
-      if may_lead_to_it { places.add(entry.name) }
-
-      // A listed folder has an entry even for a name that's hidden or clutter.
-      var below = entry.name[..]
-      while below.cut_last('/') is (folder, some(_)) and not places.has(folder) {
-        places.add(folder)
-        below = folder
-      }
-    }
-  }
-
-  // Only a symbolic link leads out of the portfolio. A hard link keeps its contents through a save.
-  places.any(name => {
-    path = @tree.path_of(name)
-    file_details.metadata(path, follow: false)?.kind == :link and io.is_within(file, path)
-  })
 }
 
 pub fn survey(
@@ -124,7 +53,7 @@ pub fn survey(
   claim if succeeds { files_what_it_lists(result) }
 
   ruled = given_rulings else Rulings()
-  var filings = scan.filings()
+  var filings = filings_in(scan)
   unmatched = ruled.unmatched_lines(filings, blanks)
   filings.retain(filing => not ruled.rejects(fingerprint_of(filing.digest), filing.skill))
   merged = pieces.merge(filings, blanks)
@@ -132,7 +61,7 @@ pub fn survey(
     name: requirements[skill].skill,
     items: scan.folders[skill].map(entry => Item {
       name: entry.name,
-      status: scan.status_of(entry.found, skill, blanks, ruled, merged),
+      status: status_of(scan, entry.found, skill, blanks, ruled, merged),
     }),
   })
 
@@ -187,22 +116,22 @@ fn sign_offs(merged: Map<Digest, List<Size>>, ruled: Rulings) -> Map<Size, Set<S
   signed
 }
 
-fn Scan.filings(self) -> List<Filing> {
-  claim every skill, entries in @folders {
+fn filings_in(scan: Scan) -> List<Filing> {
+  claim every skill, entries in scan.folders {
     every entry in entries {
-      if digest_of(self, entry) is some(digest) { result.has(Filing { skill, digest }) }
+      if digest_of(scan, entry) is some(digest) { result.has(Filing { skill, digest }) }
     }
   }
 
   claim every filing in result {
-    filing.skill < @folders.size
-      and any entry in @folders[filing.skill] { digest_of(self, entry) == filing.digest }
+    filing.skill < scan.folders.size
+      and any entry in scan.folders[filing.skill] { digest_of(scan, entry) == filing.digest }
   }
 
   var filings = List<Filing>()
-  for skill, entries in @folders {
+  for skill, entries in scan.folders {
     for entry in entries {
-      if entry.found is :file(stat) and @contents[stat] is :read(digest) {
+      if entry.found is :file(stat) and scan.contents[stat] is :read(digest) {
         filings.push(Filing { skill, digest })
       }
     }
@@ -211,8 +140,8 @@ fn Scan.filings(self) -> List<Filing> {
   filings
 }
 
-fn Scan.status_of(
-  self,
+fn status_of(
+  scan: Scan,
   found: Found,
   skill: Size,
   blanks: Set<Digest>,
@@ -221,7 +150,7 @@ fn Scan.status_of(
 ) -> Status {
   claim if result is :piece(piece) {
     found is :file(stat)
-      and @contents.get(stat) is some(:read(digest))
+      and scan.contents.get(stat) is some(:read(digest))
       and merged.position(digest) == piece
       and not blanks.has(digest)
       and not ruled.rejects(fingerprint_of(digest), skill)
@@ -229,7 +158,7 @@ fn Scan.status_of(
 
   match found {
     :omitted(why) => :omitted(why)
-    :file(stat) => match @contents[stat] {
+    :file(stat) => match scan.contents[stat] {
       :unreadable(reason) => :omitted(:unreadable(reason))
       :read(digest) if blanks.has(digest) => :blank_form
       :read(digest) if ruled.rejects(fingerprint_of(digest), skill) =>
