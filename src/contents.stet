@@ -29,7 +29,7 @@ pub fn read_each(tree: Tree, entries: [Entry]) -> Map<io.Stat, Contents> {
 }
 
 fn contents_of(path: Path, listed: io.Stat) -> Contents {
-  digest = digest_of(path, listed) catch e { return :unreadable(e.reason) }
+  digest = hash_file(path, listed) catch e { return :unreadable(e.reason) }
   :read(digest)
 }
 
@@ -43,17 +43,17 @@ pub fn blank_forms(path: Path, supplied: [Path] = []) -> List<Digest> {
     fail UnreadableBlank { path: path.display(), why: :empty }
   }
 
-  if stat.kind != :folder { return [digest_of(path, stat)] }
+  if stat.kind != :folder { return [hash_file(path, stat)] }
 
   // One that's missing is reported in its own turn, and mustn't get a link blamed here.
-  tree = Tree.open(path, bounds: supplied.filter(place => io.exists(place)))
+  tree = Tree.open(path, bounds: supplied.filter(other => io.exists(other)))
   var digests = List<Digest>(), has_real_form = false
 
   // A form may have a clutter name, and its copies would count if it were skipped.
   for entry in tree.walk(tree.names(), skips_clutter: false) {
     match entry.found {
       :file(listed) => {
-        digests.push(digest_of(tree.path_of(entry.name), listed))
+        digests.push(hash_file(tree.path_of(entry.name), listed))
         own_name = entry.name.cut_last('/').1 else entry.name
         if not walk.is_made_by_windows(own_name) { has_real_form = true }
       }
@@ -69,7 +69,7 @@ pub fn blank_forms(path: Path, supplied: [Path] = []) -> List<Digest> {
 
 // Fails with `changed` unless the file stays as it was listed until all of it has been read. A copy
 // that's caught half made would otherwise look like a separate piece.
-fn digest_of(path: Path, listed: io.Stat) -> Digest {
+fn hash_file(path: Path, listed: io.Stat) -> Digest {
   file = file_details.open_regular_file(path)
   var hash = sha256.Sha256.new(), size = 0
   file.read_with(chunk => {

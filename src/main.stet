@@ -89,9 +89,9 @@ fn run(options: Options) -> Outcome {
     }
   }
 
-  claim before contents.blank_forms(path, places) {
-    (any form in options.blank { path == form.path() }) and every place in places {
-      any form in options.blank { place == form.path() }
+  claim before contents.blank_forms(path, supplied) {
+    (any form in options.blank { path == form.path() }) and every other in supplied {
+      any form in options.blank { other == form.path() }
     }
   }
 

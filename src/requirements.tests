@@ -16,7 +16,7 @@ test "a count that doesn't fit is refused" {
   expect parse("a: {count}") fails Invalid.line(1, :huge_count)
 }
 
-test "a skill can't name a place outside its own folder" {
+test "a skill can't name anything outside its own folder" {
   expect parse("{each("", ".", "..", "../a", "a/b", "a\0")}: 1") fails Invalid.line(1, :bad_name)
 }
 

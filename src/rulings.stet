@@ -35,8 +35,8 @@ pub table Mistake | message: LogLine {
 
 pub data InvalidRuling { line_number: Int, mistake: Mistake }
 
-// How many sign-offs there have been so far.
-data SignOffs { of_fingerprint: Map<Fingerprint, Int>, of_skill: List<Int> }
+// How many different `sign` rulings there have been so far.
+data SignedCounts { of_fingerprint: Map<Fingerprint, Int>, of_skill: List<Int> }
 
 const spaces = ascii_set(" \t")
 
@@ -46,16 +46,17 @@ pub fn parse(text: Str, requirements: [Requirement], max_uses: MaxUses) -> Rulin
   for skill, requirement in requirements { skills[requirement.skill] = skill }
 
   var rulings = Rulings()
-  var sign_offs = SignOffs { of_fingerprint: Map(), of_skill: List.filled(requirements.size, 0) }
+  var counts = SignedCounts { of_fingerprint: Map(), of_skill: List.filled(requirements.size, 0) }
+
   for line in list_file.lines(text) {
     {
       ruling = parse_line(line.text, skills)
-      if rulings.contradicts(ruling, sign_offs) { fail Mistake.contradiction }
+      if rulings.contradicts(ruling, counts) { fail Mistake.contradiction }
       if ruling is :sign(fingerprint, skill) and not rulings.lines.has(ruling) {
-        sign_offs.of_fingerprint.increment(fingerprint)
-        sign_offs.of_skill[skill] += 1
-        if sign_offs.of_fingerprint[fingerprint] > max_uses { fail Mistake.over_limit }
-        if sign_offs.of_skill[skill] > requirements[skill].need { fail Mistake.over_need }
+        counts.of_fingerprint.increment(fingerprint)
+        counts.of_skill[skill] += 1
+        if counts.of_fingerprint[fingerprint] > max_uses { fail Mistake.over_limit }
+        if counts.of_skill[skill] > requirements[skill].need { fail Mistake.over_need }
       }
 
       rulings.lines.get_or_insert(ruling, []).push(line)
@@ -67,9 +68,9 @@ pub fn parse(text: Str, requirements: [Requirement], max_uses: MaxUses) -> Rulin
   rulings
 }
 
-fn Rulings.contradicts(self, ruling: Ruling, sign_offs: SignOffs) -> Bool {
+fn Rulings.contradicts(self, ruling: Ruling, counts: SignedCounts) -> Bool {
   match ruling {
-    :reject_everywhere(fingerprint) => sign_offs.of_fingerprint.has(fingerprint)
+    :reject_everywhere(fingerprint) => counts.of_fingerprint.has(fingerprint)
     :reject(fingerprint, skill) => @signs(fingerprint, skill)
     :sign(fingerprint, skill) => @rejects(fingerprint, skill)
   }

@@ -68,7 +68,7 @@ pub fn survey(
   prove every skill, listed_skill in skills {
     every at, item in listed_skill.items {
       if item.status is :piece(piece) {
-        digest_of(scan, scan.folders[skill][at]) is some(digest)
+        scanned_digest(scan, scan.folders[skill][at]) is some(digest)
           and filings.has(Filing { skill, digest })
           and piece < merged.size
           and merged.key_at(piece) == digest
@@ -78,7 +78,13 @@ pub fn survey(
   }
 
   needs = requirements.map(requirement => requirement.need)
-  problem = Problem { needs, filed: merged.values(), max_uses, signed: sign_offs(merged, ruled) }
+  problem = Problem {
+    needs,
+    filed: merged.values(),
+    max_uses,
+    signed: signed_skills(merged, ruled),
+  }
+
   fingerprints = given_rulings.map(_ => merged.keys().map(digest => fingerprint_of(digest)))
   Survey {
     skills,
@@ -90,8 +96,9 @@ pub fn survey(
   }
 }
 
-// A sign-off only takes effect where its contents are a piece.
-fn sign_offs(merged: Map<Digest, List<Size>>, ruled: Rulings) -> Map<Size, Set<Size>> {
+// Returns the skills that each piece is signed for. A ruling only takes effect where its contents
+// are a piece.
+fn signed_skills(merged: Map<Digest, List<Size>>, ruled: Rulings) -> Map<Size, Set<Size>> {
   claim every piece, skills in result {
     piece < merged.size and every skill in skills {
       merged.value_at(piece).has(skill) and ruled.signs(fingerprint_of(merged.key_at(piece)), skill)
@@ -119,13 +126,13 @@ fn sign_offs(merged: Map<Digest, List<Size>>, ruled: Rulings) -> Map<Size, Set<S
 fn filings_in(scan: Scan) -> List<Filing> {
   claim every skill, entries in scan.folders {
     every entry in entries {
-      if digest_of(scan, entry) is some(digest) { result.has(Filing { skill, digest }) }
+      if scanned_digest(scan, entry) is some(digest) { result.has(Filing { skill, digest }) }
     }
   }
 
   claim every filing in result {
     filing.skill < scan.folders.size
-      and any entry in scan.folders[filing.skill] { digest_of(scan, entry) == filing.digest }
+      and any entry in scan.folders[filing.skill] { scanned_digest(scan, entry) == filing.digest }
   }
 
   var filings = List<Filing>()
@@ -171,7 +178,7 @@ fn status_of(
 // The rest of this file has the terms that the claims use. None of it is run.
 
 // The entry's contents, if it's a file that could be read.
-spec fn digest_of(scan: Scan, entry: Entry) -> Digest? {
+spec fn scanned_digest(scan: Scan, entry: Entry) -> Digest? {
   if entry.found is :file(stat) and scan.contents.get(stat) is some(:read(digest)) {
     digest
   } else {
@@ -191,14 +198,14 @@ spec fn is_true_of(
   ruled: Rulings,
 ) -> Bool {
   match status {
-    :piece(_) => digest_of(scan, entry) is some(digest)
+    :piece(_) => scanned_digest(scan, entry) is some(digest)
       and not blanks.has(digest)
       and not ruled.rejects(fingerprint_of(digest), skill)
-    :rejected(fingerprint) => digest_of(scan, entry) is some(digest)
+    :rejected(fingerprint) => scanned_digest(scan, entry) is some(digest)
       and not blanks.has(digest)
       and fingerprint == fingerprint_of(digest)
       and ruled.rejects(fingerprint, skill)
-    :blank_form => digest_of(scan, entry) is some(digest) and blanks.has(digest)
+    :blank_form => scanned_digest(scan, entry) is some(digest) and blanks.has(digest)
     :omitted(why) => match entry.found {
       :omitted(found_why) => why == found_why
       :file(stat) =>
@@ -225,8 +232,8 @@ spec fn accounts_for_each_entry(
 
 // Two files are the same piece exactly when they have the same contents.
 spec fn merges_just_the_copies(survey: Survey, scan: Scan) -> Bool {
-  every one: Place {
-    every other: Place {
+  every one: Position {
+    every other: Position {
       if piece_at(survey, one) is some(piece) and piece_at(survey, other) is some(other_piece) {
         (piece == other_piece) == (digest_at(scan, one) == digest_at(scan, other))
       }
@@ -235,9 +242,9 @@ spec fn merges_just_the_copies(survey: Survey, scan: Scan) -> Bool {
 }
 
 spec fn signs_as_ruled(survey: Survey, scan: Scan, ruled: Rulings) -> Bool {
-  every place: Place {
-    if piece_at(survey, place) is some(piece) and Size.of(place.skill) is some(skill) {
-      digest_at(scan, place) is some(digest)
+  every position: Position {
+    if piece_at(survey, position) is some(piece) and Size.of(position.skill) is some(skill) {
+      digest_at(scan, position) is some(digest)
         and survey.problem.is_signed(piece, skill) == ruled.signs(fingerprint_of(digest), skill)
     }
   }
@@ -250,18 +257,18 @@ spec fn signs_only_what_it_files(problem: Problem) -> Bool {
   }
 }
 
-// A position in one skill's items, or in its folder's entries.
-spec data Place { skill: Int, at: Int }
+// An index into one skill's items, or in its folder's entries.
+spec data Position { skill: Int, at: Int }
 
-spec fn piece_at(survey: Survey, place: Place) -> Size? {
-  skill = try survey.skills.get(place.skill)
-  item = try skill.items.get(place.at)
+spec fn piece_at(survey: Survey, position: Position) -> Size? {
+  skill = try survey.skills.get(position.skill)
+  item = try skill.items.get(position.at)
   if item.status is :piece(piece) { piece } else { none }
 }
 
-spec fn digest_at(scan: Scan, place: Place) -> Digest? {
-  entries = try scan.folders.get(place.skill)
-  digest_of(scan, try entries.get(place.at))
+spec fn digest_at(scan: Scan, position: Position) -> Digest? {
+  entries = try scan.folders.get(position.skill)
+  scanned_digest(scan, try entries.get(position.at))
 }
 
 // A piece is filed once under each skill that lists it, and under no other. Some skill lists it.

@@ -134,7 +134,7 @@ fn Tree.visit(self, name: Str) -> Visit {
 
 fn Tree.is_in_bounds(self, path: Path) -> Bool {
   bounds = @bounds else return true
-  io.is_within(path, @top) or bounds.any(place => io.is_within(path, place))
+  io.is_within(path, @top) or bounds.any(bound => io.is_within(path, bound))
 }
 
 // Says why `path` couldn't be looked up, with its target if it's a link.

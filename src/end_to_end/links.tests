@@ -163,12 +163,12 @@ test "wherever the rulings are kept, --sign changes them only if no skill reache
 
     var reached: List<Text> = ["p"]
     for _ in links {
-      followed = links.filter(link => reached.any(place => is_walked_to(link.name, place)))
+      followed = links.filter(link => reached.any(top => is_walked_to(link.name, top)))
       for link in followed { reached.push_unique(link.end) }
     }
 
     command = "p --needs needs --max-uses 1 --linked office --rulings {path} --sign a"
-    if reached.any(place => is_at_or_below(path, place)) {
+    if reached.any(top => is_at_or_below(path, top)) {
       expect_no_signing(command, in_portfolio, path)
     } else {
       expect run_command(command).exit_code == 0
