@@ -33,9 +33,9 @@ fn contents_of(path: Path, listed: io.Stat) -> Contents {
   :read(digest)
 }
 
-// Returns the contents of a blank form, or of all those in a folder. A link out of the folder has
-// to lead to one of `supplied` or into one, or it could make a blank form of real evidence.
-pub fn blank_forms(path: Path, supplied: [Path] = []) -> List<Digest> {
+// Returns the contents of a blank form, or of all those in a folder. `supplied` has the path of
+// every --blank, since the folder's links may lead to those.
+pub fn blank_forms(path: Path, supplied: [Path]) -> List<Digest> {
   claim if succeeds { not result.is_empty() }
 
   stat = io.stat(path) else fail io.error(path, :missing)
@@ -46,11 +46,9 @@ pub fn blank_forms(path: Path, supplied: [Path] = []) -> List<Digest> {
   if stat.kind != :folder { return [hash_file(path, stat)] }
 
   // One that's missing is reported in its own turn, and mustn't get a link blamed here.
-  tree = Tree.open(path, bounds: supplied.filter(other => io.exists(other)))
+  tree = Tree.open(path, :forms(supplied.filter(other => io.exists(other))))
   var digests = List<Digest>(), has_real_form = false
-
-  // A form may have a clutter name, and its copies would count if it were skipped.
-  for entry in tree.walk(tree.names(), skips_clutter: false) {
+  for entry in tree.walk(tree.names()) {
     match entry.found {
       :file(listed) => {
         digests.push(hash_file(tree.path_of(entry.name), listed))

@@ -3,7 +3,7 @@ import system { FakeDisk, FileTime }
 with Fs, Disk, FileInfo, FileControl = FakeDisk.new()
 
 fn contents_of_folder() -> List<Contents> {
-  tree = Tree.open("top")
+  tree = Tree.open("top", :portfolio)
   read_each(tree, tree.walk_folder("a")).values()
 }
 
@@ -32,7 +32,7 @@ test "a file that can't be opened doesn't stop the others" {
 
 test "a file that's replaced after the walk isn't mistaken for the one that was listed" {
   Fs.write_file("top/a/1", "first")
-  tree = Tree.open("top")
+  tree = Tree.open("top", :portfolio)
   entries = tree.walk_folder("a")
   io.save("top/a/1", "second")
   expect read_each(tree, entries).values() == [:unreadable(:changed)]
@@ -40,7 +40,7 @@ test "a file that's replaced after the walk isn't mistaken for the one that was 
 
 test "a file that's emptied after the walk isn't evidence" {
   Fs.write_file("top/a/1", "first")
-  tree = Tree.open("top")
+  tree = Tree.open("top", :portfolio)
   entries = tree.walk_folder("a")
   io.open_to_write("top/a/1").resize(0)
   expect read_each(tree, entries).values() == [:unreadable(:changed)]
@@ -48,7 +48,7 @@ test "a file that's emptied after the walk isn't evidence" {
 
 test "a copy that has grown since the walk isn't evidence, since it's still being made" {
   Fs.write_file("top/a/copy", "Job: ")
-  tree = Tree.open("top")
+  tree = Tree.open("top", :portfolio)
   entries = tree.walk_folder("a")
   io.open_to_write("top/a/copy").add("boi")
   expect read_each(tree, entries).values() == [:unreadable(:changed)]
@@ -75,7 +75,7 @@ test "whatever is done to a file after the walk, it's read as it was listed or n
   Fs.write_file("top/a/2", "Job: boiler")
   yesterday = FileTime.of(Clock.now() - 24h)
   file_details.set_times(path, yesterday, yesterday)
-  tree = Tree.open("top")
+  tree = Tree.open("top", :portfolio)
   entries = tree.walk_folder("a")
 
   for change in edits {
@@ -93,27 +93,29 @@ test "whatever is done to a file after the walk, it's read as it was listed or n
     or (edited is :unreadable(_) and not edits.is_empty())
 }
 
+fn only_blank(path: Path) -> List<Digest> { blank_forms(path, [path]) }
+
 test "blank forms come from a file, or from all of a folder" {
   Fs.write_file("forms/job", "Job:")
   Fs.write_file("forms/old/job", "Task:")
-  expect blank_forms("forms/job") == [sha256.sha256("Job:")]
-  expect blank_forms("forms") == [sha256.sha256("Job:"), sha256.sha256("Task:")]
+  expect only_blank("forms/job") == [sha256.sha256("Job:")]
+  expect only_blank("forms") == [sha256.sha256("Job:"), sha256.sha256("Task:")]
 }
 
 test "a blank form that can't be read is a failure" {
   Fs.write_file("forms/old/job", "Task:")
-  expect blank_forms("nowhere") fails io.Error { reason: :missing, .. }
+  expect only_blank("nowhere") fails io.Error { reason: :missing, .. }
   file_details.chmod("forms/old/job", 0)
-  expect blank_forms("forms") fails io.Error { reason: :denied, .. }
+  expect only_blank("forms") fails io.Error { reason: :denied, .. }
   file_details.chmod("forms/old", 0)
-  expect blank_forms("forms") fails UnreadableBlank { why: :unreadable_folder(:denied), .. }
+  expect only_blank("forms") fails UnreadableBlank { why: :unreadable_folder(:denied), .. }
 }
 
 test "a folder of blank forms may have hidden and empty files, but not a broken link" {
   Fs.write_file("forms/job", "Job:")
   Fs.write_file("forms/.DS_Store", "clutter")
   Fs.write_file("forms/empty", "")
-  expect blank_forms("forms") == [sha256.sha256("Job:")]
+  expect only_blank("forms") == [sha256.sha256("Job:")]
   file_details.make_symlink("gone", "forms/task")
-  expect blank_forms("forms") fails UnreadableBlank { why: :broken_link("gone"), .. }
+  expect only_blank("forms") fails UnreadableBlank { why: :broken_link("gone"), .. }
 }

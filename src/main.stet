@@ -208,7 +208,7 @@ fn run(options: Options) -> Outcome {
   for form in options.blank { blanks.extend(contents.blank_forms(form.path(), supplied)) }
 
   // The runtime is what lets links into these. A mistyped one would only show up as a shortfall.
-  for folder in options.linked { _ = walk.Tree.open(folder.path()) }
+  for folder in options.linked { _ = walk.folder_id(folder.path()) }
 
   scan = scan_portfolio(options.portfolio.path(), required)
   max_steps: Int? = if options.exhaustive { none } else { search_steps }

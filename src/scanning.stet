@@ -17,9 +17,9 @@ pub fn scan_portfolio(portfolio: Path, requirements: [Requirement]) -> Scan {
   // Each skill gets what's in its own folder, in that portfolio.
   claim if succeeds { result.folders.size == requirements.size }
   claim if succeeds {
-    last Tree.open(top, bounds) returned tree
+    last Tree.open(top, kind) returned tree
       and top == portfolio
-      and bounds is none
+      and kind is :portfolio
       and every skill, entries in result.folders {
         any Tree.walk_folder(walked_tree, name) returned walked {
           walked_tree == tree and name == requirements[skill].skill and walked == entries
@@ -31,7 +31,7 @@ pub fn scan_portfolio(portfolio: Path, requirements: [Requirement]) -> Scan {
     last contents.read_each returned hashed and hashed == result.contents
   }
 
-  tree = Tree.open(portfolio)
+  tree = Tree.open(portfolio, :portfolio)
   listed = Set.of(requirements.map(requirement => requirement.skill))
   other_folders = tree.names().filter(name => not listed.has(name) and tree.is_folder(name))
 

@@ -25,9 +25,17 @@ pub type Found = file(io.Stat) | omitted(Omission)
 // `name` is relative to the top folder, as in `Welding/week 1/joint.jpg`.
 pub data Entry { name: Text, found: Found }
 
-// A folder that the coordinator named. If it has `bounds`, a link out of it is only followed to one
-// of those, or to what's inside one.
-pub type Tree { pub readonly top: Path, id: FileId, bounds: List<Path>? }
+// What a tree holds, which decides how it's walked.
+pub type Kind =
+  // Clutter is skipped, and a link may lead anywhere that package.stet allows.
+  | portfolio
+  // Clutter is listed, since a form may have such a name, and its copies would count if it were
+  // skipped. A link out has to lead to or into what a --blank supplied, or it could make a blank
+  // form of real evidence.
+  | forms(supplied: List<Path>)
+
+// A folder that the coordinator named.
+pub type Tree { pub readonly top: Path, id: FileId, kind: Kind }
 
 type Visit = folder(FileId) | leaf(Found)
 
@@ -53,13 +61,17 @@ pub fn Omission.may_hide_evidence(self) -> Bool {
   }
 }
 
-pub fn Tree.open(top: Path, take bounds: List<Path>? = none) -> Tree {
-  stat = io.stat(top) else fail io.error(top, :missing)
-  if stat.kind != :folder { fail io.error(top, :not_folder) }
-  Tree { top, id: FileId.of(stat), bounds }
+// Fails unless there's a folder at this path.
+pub fn folder_id(path: Path) -> FileId {
+  stat = io.stat(path) else fail io.error(path, :missing)
+  if stat.kind != :folder { fail io.error(path, :not_folder) }
+  FileId.of(stat)
 }
 
-// Links may lead anywhere that package.stet allows, which is only to what the coordinator named.
+pub fn Tree.open(top: Path, take kind: Kind) -> Tree { Tree { top, id: folder_id(top), kind } }
+
+// The runtime lets this path follow links to anything that the coordinator named. That's too wide
+// for the forms, so `visit` also asks `may_follow`.
 pub fn Tree.path_of(self, name: Str) -> Path {
   (@top.inside(name) else panic("a name comes from a listing or a checked skill")).any_links()
 }
@@ -72,7 +84,7 @@ pub fn Tree.is_folder(self, name: Str) -> Bool { @visit(name) is :folder(_) }
 // Returns all that's in a skill's folder, or else the reason that it can't.
 pub fn Tree.walk_folder(self, name: Str) -> List<Entry> {
   omission: Omission = match @visit(name) {
-    :folder(_) => return @walk([name], skips_clutter: true)
+    :folder(_) => return @walk([name])
     :leaf(:file(_) | :omitted(:empty | :special | :unreadable(:missing))) => :no_folder
     :leaf(:omitted(other)) => other
   }
@@ -82,7 +94,7 @@ pub fn Tree.walk_folder(self, name: Str) -> List<Entry> {
 
 // Returns all that's at or below these names, sorted. A folder is listed once however many links
 // lead to it, which also ends any loop. Going breadth first gives it its shallowest name.
-pub fn Tree.walk(self, names: [Text], skips_clutter: Bool) -> List<Entry> {
+pub fn Tree.walk(self, names: [Text]) -> List<Entry> {
   var entries = List<Entry>(), listed = Set<FileId>(), waiting = Deque<Text>()
   for name in names { waiting.push_back(name) }
 
@@ -101,7 +113,7 @@ pub fn Tree.walk(self, names: [Text], skips_clutter: Bool) -> List<Entry> {
           below = "{name}/{child}"
           if is_hidden(child) {
             entries.push(Entry { name: below, found: :omitted(:hidden) })
-          } else if skips_clutter and is_clutter(child) {
+          } else if @kind is :portfolio and is_clutter(child) {
             entries.push(Entry { name: below, found: :omitted(:clutter) })
           } else {
             waiting.push_back(below)
@@ -118,8 +130,11 @@ fn Tree.visit(self, name: Str) -> Visit {
   path = @path_of(name)
   followed = io.stat(path) catch e { return :leaf(:omitted(explain(path, e.reason))) }
   stat = followed else return :leaf(:omitted(explain(path, :missing)))
-  is_in_bounds = @is_in_bounds(path) catch e { return :leaf(:omitted(explain(path, e.reason))) }
-  if not is_in_bounds { return :leaf(:omitted(explain(path, :denied))) }
+  may_follow = @may_follow(path) catch e { return :leaf(:omitted(explain(path, e.reason))) }
+
+  // The runtime says :denied of a link that leaves all that the coordinator named. One that leaves
+  // just the forms is mended in the same way, by a --blank for its target, so it's told the same.
+  if not may_follow { return :leaf(:omitted(explain(path, :denied))) }
 
   id = FileId.of(stat)
   match stat.kind {
@@ -132,9 +147,12 @@ fn Tree.visit(self, name: Str) -> Visit {
   }
 }
 
-fn Tree.is_in_bounds(self, path: Path) -> Bool {
-  bounds = @bounds else return true
-  io.is_within(path, @top) or bounds.any(bound => io.is_within(path, bound))
+// Whether this kind of tree may go where the path's links lead.
+fn Tree.may_follow(self, path: Path) -> Bool {
+  match @kind {
+    :portfolio => true
+    :forms(supplied) => io.is_within(path, @top) or supplied.any(blank => io.is_within(path, blank))
+  }
 }
 
 // Says why `path` couldn't be looked up, with its target if it's a link.

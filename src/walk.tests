@@ -7,7 +7,7 @@ fn add_files(names: [Str]) {
 }
 
 fn listing(folder: Str) -> List<(Text, Omission?)> {
-  Tree.open("top").walk_folder(folder).map(entry => {
+  Tree.open("top", :portfolio).walk_folder(folder).map(entry => {
     omission: Omission? = if entry.found is :omitted(why) { why } else { none }
     (entry.name, omission)
   })
@@ -55,7 +55,7 @@ test "hard and symbolic links are the file that they lead to" {
   add_files(["a/1"])
   file_details.make_hard_link("top/a/1", "top/a/2")
   file_details.make_symlink("1", "top/a/3")
-  entries = Tree.open("top").walk_folder("a")
+  entries = Tree.open("top", :portfolio).walk_folder("a")
   expect entries.size == 3 and entries[0].found is :file(_)
   expect entries.all(entry => entry.found == entries[0].found)
 }
