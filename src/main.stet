@@ -9,7 +9,7 @@ import ./pieces { Digest }
 import ./problem { MaxUses }
 import ./report
 import ./requirements { Invalid }
-import ./rulings { InvalidRuling, Rulings }
+import ./rulings { InvalidRuling, Rulings, RulingsFile }
 import ./scanning { scan_portfolio }
 import ./signing { CannotSave, CannotSign }
 import ./survey
@@ -102,17 +102,18 @@ fn run(options: Options) -> Outcome {
   // It gets the rulings that were read from --rulings, and has none without that.
   claim before survey.survey(_, _, _, _, ruled) {
     if options.rulings is none {
-      ruled is none
+      identical(ruled, Rulings())
     } else {
-      last rulings.parse returned parsed and identical(ruled, some(parsed))
+      last rulings.parse returned parsed and identical(ruled, parsed)
     }
   }
 
-  claim before rulings.parse(text, listed, max_uses) {
+  claim before rulings.parse(source, listed, max_uses) {
     last io.read_text(path) returned whole
       and options.rulings is some(file)
       and path == file.path()
-      and (whole == text or (last signing.with_lines returned extended and extended == text))
+      and (whole == source.text
+        or (last signing.with_lines returned extended and extended == source.text))
       and max_uses == options.max_uses
       and last requirements.parse returned parsed
       and parsed == listed
@@ -157,14 +158,14 @@ fn run(options: Options) -> Outcome {
   claim before Snapshot.replace_if_unchanged(_, _, saved) {
     last signing.with_lines returned extended
       and extended.bytes == saved
-      and last rulings.parse(text, _, _) returned parsed
-      and text == extended
+      and last rulings.parse(source, _, _) returned parsed
+      and source.text == extended
       and last survey.survey(_, _, _, _, ruled) returned _
-      and identical(ruled, some(parsed))
+      and identical(ruled, parsed)
   }
 
   // New lines are saved before they're reported, and nothing is refused once they have been.
-  claim before report.report(_, _) {
+  claim before report.report(_, _, _) {
     if signing.with_lines called { signing.replace_text returned _ }
   }
 
@@ -172,11 +173,11 @@ fn run(options: Options) -> Outcome {
 
   // The report gets that survey, and the allocation of its pieces, which had no limit on the search
   // if it's exhaustive.
-  claim before report.report(found, _) {
+  claim before report.report(found, _, _) {
     last survey.survey returned surveyed and identical(surveyed, found)
   }
 
-  claim before report.report(found, allocated) {
+  claim before report.report(found, allocated, _) {
     last allocation.allocate(posed, max_steps) returned answer
       and identical(posed, found.problem)
       and (max_steps is none) == options.exhaustive
@@ -194,11 +195,11 @@ fn run(options: Options) -> Outcome {
   }
 
   required = requirements.parse(io.read_text(options.needs.path()))
-  written = if options.rulings is some(file) { io.read_text(file.path()) } else { "" }
-  ruled: Rulings? = if options.rulings is none {
-    none
+  ruled = if options.rulings is some(given) {
+    file = RulingsFile { name: given.text(), path: given.path(), text: io.read_text(given.path()) }
+    rulings.parse(file, required, options.max_uses)
   } else {
-    rulings.parse(written, required, options.max_uses)
+    Rulings()
   }
 
   skills_to_sign = signing.find_skills(options.sign, required)
@@ -218,22 +219,23 @@ fn run(options: Options) -> Outcome {
   // Signing can change how the other skills are served, so the survey is made again. Saving comes
   // last, so that a refusal leaves the file as it was.
   sign_offs = signing.counted(found, allocated, skills_to_sign)
-  if not sign_offs.is_empty() {
+  if ruled.file is some(file) and not sign_offs.is_empty() {
     prove skills_to_sign.has(sign_offs[0].skill)
-    extended = signing.with_lines(written, found, sign_offs)
+    extended = signing.with_lines(file.text, found, sign_offs)
     found = {
-      with_sign_offs = rulings.parse(extended, required, options.max_uses)
+      with_sign_offs =
+        rulings.parse(RulingsFile { ..file, text: extended }, required, options.max_uses)
       survey.survey(scan, required, blanks, options.max_uses, with_sign_offs)
     } catch invalid {
       fail signing.blame(invalid, extended, found, sign_offs)
     }
 
     allocated = allocation.allocate(found.problem, max_steps)
-    file = options.rulings else panic("--sign needs --rulings")
-    signing.save(file.path(), written, extended, scan, supplied)
+    signing.save(file, extended, scan, supplied)
   }
 
-  io.write_stdout(report.report(found, allocated)) catch e {
+  text = report.report(found, allocated, shows_fingerprints: ruled.file is not none)
+  io.write_stdout(text) catch e {
     return complain(:lost_output, "the report is incomplete: {e}")
   }
 
@@ -252,10 +254,8 @@ fn main() -> u8 {
       io.Error(failure) => failure.unquoted()
       Invalid(:line(number, mistake)) => "{options.needs.text()}:{number}: {mistake.message}"
       Invalid(:no_skills) => "{options.needs.text()}: no skills are listed"
-      InvalidRuling(invalid) => {
-        file = options.rulings else panic("rulings only come from --rulings")
-        "{file.text()}:{invalid.line_number}: {invalid.mistake.message}"
-      }
+      InvalidRuling(invalid) =>
+        "{invalid.file_name}:{invalid.line_number}: {invalid.mistake.message}"
       CannotSign(refused) => "can't sign {refused.skill}: {refused.why.message()}"
       CannotSave(refused) => "can't add to the file of rulings: {refused.reason}"
       UnreadableBlank(blank) =>

@@ -9,7 +9,7 @@ import system { FakeDisk }
 import ./allocation
 import ./report
 import ./requirements { Requirement }
-import ./rulings
+import ./rulings { Rulings, RulingsFile }
 import ./samples { pick }
 import ./scanning { scan_portfolio }
 import ./survey
@@ -326,11 +326,13 @@ fn Portfolio.check_summary(self, section: Str) {
 // Runs the program's survey on what's on the disk now.
 fn Portfolio.surveyed(self) -> Text {
   required = Skill.all.map(skill => Requirement { skill: skill.name, need: @needs[Int(skill)] })
-  ruled = rulings.parse(@rulings.map(ruling => ruling.line()).join("\n"), required, @max_uses)
+  text = @rulings.map(ruling => ruling.line()).join("\n")
+  file = RulingsFile { name: "rulings", path: "rulings", text }
+  ruled = if @has_rulings { rulings.parse(file, required, @max_uses) } else { Rulings() }
   blanks = Set.of([sha256.sha256("blank")])
   scan = scan_portfolio(top, required)
-  found = survey.survey(scan, required, blanks, @max_uses, if @has_rulings { ruled } else { none })
-  report.report(found, allocation.allocate(found.problem))
+  found = survey.survey(scan, required, blanks, @max_uses, ruled)
+  report.report(found, allocation.allocate(found.problem), shows_fingerprints: @has_rulings)
 }
 
 test "every row of any portfolio's report agrees with the model" (seed: u32) {

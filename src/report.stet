@@ -6,9 +6,9 @@ import ./rulings { Fingerprint }
 import ./survey { Item, Survey }
 import ./walk { Omission }
 
-pub fn report(survey: Survey, allocation: Allocation) -> Text {
+pub fn report(survey: Survey, allocation: Allocation, shows_fingerprints: Bool) -> Text {
   // The apprentice chose the names, and mustn't be able to forge a line with one.
-  var texts = sections(survey, allocation)
+  var texts = sections(survey, allocation, shows_fingerprints)
     .map(lines => lines.map(line => "{printf.replace_control_chars(line)}\n").join(""))
   texts[0].add(notes_on_rulings(survey, allocation))
   texts.join("\n")
@@ -40,7 +40,7 @@ fn required_places(survey: Survey) -> i128 {
   check.total_need(survey.problem, List.filled_by(survey.problem.needs.size, skill => skill))
 }
 
-fn sections(survey: Survey, allocation: Allocation) -> List<List<Text>> {
+fn sections(survey: Survey, allocation: Allocation, shows_fingerprints: Bool) -> List<List<Text>> {
   // After the summary, each group's section has a row for all that couldn't be read in its folders.
   claim result.size == 1 + allocation.groups.size + survey.skills.size
   claim every at, group in allocation.groups {
@@ -54,7 +54,10 @@ fn sections(survey: Survey, allocation: Allocation) -> List<List<Text>> {
   }
 
   shortfalls = allocation.groups.map(group => shortfall(survey, allocation, group))
-  details = List.filled_by(survey.skills.size, skill => skill_details(survey, allocation, skill))
+  details = List.filled_by(survey.skills.size, skill => {
+    skill_details(survey, allocation, skill, shows_fingerprints)
+  })
+
   [summary(survey, allocation)] + shortfalls + details
 }
 
@@ -157,7 +160,12 @@ fn unseen_evidence(survey: Survey, group: [Size]) -> List<Text> {
   lines
 }
 
-fn skill_details(survey: Survey, allocation: Allocation, skill: Size) -> List<Text> {
+fn skill_details(
+  survey: Survey,
+  allocation: Allocation,
+  skill: Size,
+  shows_fingerprints: Bool,
+) -> List<Text> {
   need = survey.problem.needs[skill]
   given = allocation.given[skill]
   verdict = if given == need { "enough" } else { "short by {need - given}" }
@@ -177,11 +185,7 @@ fn skill_details(survey: Survey, allocation: Allocation, skill: Size) -> List<Te
         }
 
         seen.add(piece)
-        if survey.fingerprints is some(of_pieces) {
-          with_fingerprint(text, of_pieces[piece])
-        } else {
-          text
-        }
+        if shows_fingerprints { with_fingerprint(text, survey.fingerprints[piece]) } else { text }
       }
     })
   }

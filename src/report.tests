@@ -13,7 +13,11 @@ fn report_on(skills: [(Str, Size, Omission)], completes_most: Bool = true) -> Te
     other_folders: [],
   }
 
-  report(found, Allocation { ..allocation.allocate(found.problem), completes_most })
+  report(
+    found,
+    Allocation { ..allocation.allocate(found.problem), completes_most },
+    shows_fingerprints: false,
+  )
 }
 
 test "what couldn't be read is beside the shortfall that it might explain, and no other" {
@@ -66,6 +70,7 @@ fn report_on_problem(problem: Problem) -> Text {
   report(
     Survey { skills, problem, blank_count: 0, other_folders: [] },
     allocation.allocate(problem),
+    shows_fingerprints: false,
   )
 }
 

@@ -18,10 +18,18 @@ pub type Ruling =
   | reject(Fingerprint, skill: Size)
   | sign(Fingerprint, skill: Size)
 
-// Each ruling has all of the lines that give it, so one that's repeated counts once.
-pub type Rulings { lines: Map<Ruling, List<Line>> }
+// What --rulings names. `name` is as the coordinator wrote it, for messages.
+pub data RulingsFile { name: Text, path: Path, text: Text }
 
-pub fn Rulings.new() -> Rulings { Rulings { lines: Map() } }
+pub type Rulings {
+  // Where they came from. This is none without --rulings, and there are then no lines.
+  pub readonly file: RulingsFile?,
+  // Each ruling has all of the lines that give it, so one that's repeated counts once.
+  lines: Map<Ruling, List<Line>>,
+}
+
+// The rulings of a survey that has no file of them.
+pub fn Rulings.new() -> Rulings { Rulings { file: none, lines: Map() } }
 
 pub table Mistake | message: LogLine {
   malformed       | "expected `reject FINGERPRINT`, `reject FINGERPRINT SKILL` or `sign FINGERPRINT SKILL`"
@@ -33,7 +41,7 @@ pub table Mistake | message: LogLine {
   ambiguous       | "this ruling fits two different pieces, which have the same fingerprint"
 }
 
-pub data InvalidRuling { line_number: Int, mistake: Mistake }
+pub data InvalidRuling { file_name: Text, line_number: Int, mistake: Mistake }
 
 // How many different `sign` rulings there have been so far.
 data SignedCounts { of_fingerprint: Map<Fingerprint, Int>, of_skill: List<Int> }
@@ -41,14 +49,14 @@ data SignedCounts { of_fingerprint: Map<Fingerprint, Int>, of_skill: List<Int> }
 const spaces = ascii_set(" \t")
 
 // Fails at the first line that can't be kept along with those above it, whatever is filed.
-pub fn parse(text: Str, requirements: [Requirement], max_uses: MaxUses) -> Rulings {
+pub fn parse(file: RulingsFile, requirements: [Requirement], max_uses: MaxUses) -> Rulings {
   var skills = Map<Text, Size>()
   for skill, requirement in requirements { skills[requirement.skill] = skill }
 
-  var rulings = Rulings()
+  var rulings = Rulings { file, lines: Map() }
   var counts = SignedCounts { of_fingerprint: Map(), of_skill: List.filled(requirements.size, 0) }
 
-  for line in list_file.lines(text) {
+  for line in list_file.lines(file.text) {
     {
       ruling = parse_line(line.text, skills)
       if rulings.contradicts(ruling, counts) { fail Mistake.contradiction }
@@ -61,7 +69,7 @@ pub fn parse(text: Str, requirements: [Requirement], max_uses: MaxUses) -> Rulin
 
       rulings.lines.get_or_insert(ruling, []).push(line)
     } catch mistake {
-      fail InvalidRuling { line_number: line.number, mistake }
+      fail InvalidRuling { file_name: file.name, line_number: line.number, mistake }
     }
   }
 
@@ -87,6 +95,7 @@ pub fn Rulings.signs(self, fingerprint: Fingerprint, skill: Size) -> Bool {
 // Returns the lines whose rulings fit no piece, in order, and fails at the first that fits two.
 // `filings` has to include those that are rejected.
 pub fn Rulings.unmatched_lines(self, filings: [Filing], blanks: Set<Digest>) -> List<Line> {
+  file = @file else return []
   var fitted = Map<Ruling, List<Digest>>()
   for filing in filings {
     fingerprint = fingerprint_of(filing.digest)
@@ -106,7 +115,11 @@ pub fn Rulings.unmatched_lines(self, filings: [Filing], blanks: Set<Digest>) -> 
     match fitted.get(ruling) {
       none => unmatched.extend(lines)
       some([_]) => {}
-      some(_) => fail InvalidRuling { line_number: lines[0].number, mistake: :ambiguous }
+      some(_) => fail InvalidRuling {
+        file_name: file.name,
+        line_number: lines[0].number,
+        mistake: :ambiguous,
+      }
     }
   }
 

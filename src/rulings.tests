@@ -1,11 +1,13 @@
 import ./samples { boiler, witnessed_boiler }
 
+fn file_with(text: Str) -> RulingsFile { RulingsFile { name: "rulings", path: "rulings", text } }
+
 fn parse_usual(text: Str, max_uses: MaxUses = 1) -> Rulings {
-  parse(text, requirements.parse("Pipe bending: 1\nWelding: 2\nSafety: 0"), max_uses)
+  parse(file_with(text), requirements.parse("Pipe bending: 1\nWelding: 2\nSafety: 0"), max_uses)
 }
 
 fn at_line(line_number: Int, mistake: Mistake) -> InvalidRuling {
-  InvalidRuling { line_number, mistake }
+  InvalidRuling { file_name: "rulings", line_number, mistake }
 }
 
 fn refusal(text: Str, max_uses: MaxUses = 1) -> InvalidRuling? {
@@ -88,12 +90,12 @@ test "any rulings are refused at the first line that can't be kept, and only the
   })
 
   for count in 0..=drawn.size {
-    text = lines[..count].join("\n")
+    file = file_with(lines[..count].join("\n"))
     if not can_be_kept(drawn[..count], needs, 1 + reuses) {
-      expect parse(text, listed, 1 + reuses) fails InvalidRuling { line_number: count, .. }
+      expect parse(file, listed, 1 + reuses) fails InvalidRuling { line_number: count, .. }
       return
     }
 
-    expect parse(text, listed, 1 + reuses).lines.values().sum(same => same.size) == count
+    expect parse(file, listed, 1 + reuses).lines.values().sum(same => same.size) == count
   }
 }

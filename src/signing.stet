@@ -5,7 +5,7 @@ import io
 import ./allocation { Allocation }
 import ./list_file
 import ./requirements { Requirement }
-import ./rulings { InvalidRuling, Mistake }
+import ./rulings { InvalidRuling, Mistake, RulingsFile }
 import ./scanning { Scan }
 import ./survey { Survey }
 import ./walk { Found }
@@ -97,10 +97,9 @@ pub fn counted(found: Survey, allocated: Allocation, skills: [Size]) -> List<Sig
 pub fn with_lines(written: Str, found: Survey, sign_offs: [SignOff]) -> Text {
   claim result.starts_with(written)
 
-  fingerprints = found.fingerprints else panic("--sign needs --rulings")
   line_end = if written.is_empty() or written.ends_with("\n") { "" } else { "\n" }
   lines = sign_offs.map(sign_off => {
-    "sign {fingerprints[sign_off.piece].hex(16)} {found.skills[sign_off.skill].name}\n"
+    "sign {found.fingerprints[sign_off.piece].hex(16)} {found.skills[sign_off.skill].name}\n"
   })
 
   written + line_end + lines.join("")
@@ -115,7 +114,8 @@ pub fn blame(invalid: InvalidRuling, text: Str, found: Survey, sign_offs: [SignO
 }
 
 // Saves the longer text, unless the file is one that mustn't be changed.
-pub fn save(path: Path, written: Str, extended: Str, scan: Scan, blank_paths: [Path]) {
+pub fn save(file: RulingsFile, extended: Str, scan: Scan, blank_paths: [Path]) {
+  path = file.path
   {
     if io.stat(path)?.kind != :file { fail CannotSave { reason: "it isn't an ordinary file" } }
     if is_in_portfolio(path, scan) { fail CannotSave { reason: "it's part of the portfolio" } }
@@ -123,7 +123,7 @@ pub fn save(path: Path, written: Str, extended: Str, scan: Scan, blank_paths: [P
       if io.is_within(path, blank_path) { fail CannotSave { reason: "it's among the blank forms" } }
     }
 
-    replace_text(path, written, extended)
+    replace_text(path, file.text, extended)
   } catch io.Error(failure) {
     fail CannotSave { reason: failure.unquoted() }
   }

@@ -68,7 +68,12 @@ test "a refused line is blamed on its own skill" {
   (written, line_count) =
     each(("", 0), ("\u{feff}", 1), ("# a\r\n\n", 2), ("\n# a", 2), ("# a\r", 1), ("\r# a\r\r\n", 3))
   (new_line, skill) = each((1, "Brazing"), (2, "Brazing"), (3, "Pipe work"), (4, "Pipe work"))
-  invalid = InvalidRuling { line_number: line_count + new_line, mistake: :over_need }
+  invalid = InvalidRuling {
+    file_name: "rulings",
+    line_number: line_count + new_line,
+    mistake: :over_need,
+  }
+
   expect blame(invalid, with_lines(written, surveyed(), sign_offs), surveyed(), sign_offs)
     == CannotSign { skill, why: :refused(:over_need) }
 }

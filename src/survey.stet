@@ -16,9 +16,9 @@ pub data Survey {
   skills: List<Skill>,
   problem: Problem,
   blank_count: Size,
-  other_folders: List<Text>,                // those that aren't named for any listed skill
-  fingerprints: List<Fingerprint>? = none,  // for each piece, if there's a file of rulings
-  unmatched: List<Line> = [],               // the rulings that match nothing
+  other_folders: List<Text>,             // those that aren't named for any listed skill
+  fingerprints: List<Fingerprint> = [],  // for each piece
+  unmatched: List<Line> = [],            // the rulings that match nothing
 }
 
 pub fn survey(
@@ -26,7 +26,7 @@ pub fn survey(
   requirements: [Requirement],
   blanks: Set<Digest>,
   max_uses: MaxUses,
-  given_rulings: Rulings? = none,
+  ruled: Rulings,
 ) -> Survey {
   require scan.folders.size == requirements.size
 
@@ -39,20 +39,16 @@ pub fn survey(
   }
 
   // Rules 1, 2 and 10, for what the scan found.
-  claim if succeeds {
-    accounts_for_each_entry(result, scan, blanks, given_rulings else Rulings())
-  }
-
+  claim if succeeds { accounts_for_each_entry(result, scan, blanks, ruled) }
   claim if succeeds { merges_just_the_copies(result, scan) }
 
   // Rule 3: a piece is signed for a skill that lists it exactly when a ruling says so.
-  claim if succeeds { signs_as_ruled(result, scan, given_rulings else Rulings()) }
+  claim if succeeds { signs_as_ruled(result, scan, ruled) }
   claim if succeeds { signs_only_what_it_files(result.problem) }
 
   // The allocation works from the same pieces that the report lists.
   claim if succeeds { files_what_it_lists(result) }
 
-  ruled = given_rulings else Rulings()
   var filings = filings_in(scan)
   unmatched = ruled.unmatched_lines(filings, blanks)
   filings.retain(filing => not ruled.rejects(fingerprint_of(filing.digest), filing.skill))
@@ -85,13 +81,12 @@ pub fn survey(
     signed: signed_skills(merged, ruled),
   }
 
-  fingerprints = given_rulings.map(_ => merged.keys().map(digest => fingerprint_of(digest)))
   Survey {
     skills,
     problem,
     blank_count: blanks.size,
     other_folders: scan.other_folders,
-    fingerprints,
+    fingerprints: merged.keys().map(digest => fingerprint_of(digest)),
     unmatched,
   }
 }

@@ -22,7 +22,7 @@ test "copies and links are one piece, and blank or unreadable files are none" {
 
   requirements = [Requirement { skill: "a", need: 2 }, Requirement { skill: "b", need: 1 }]
   scan = scan_portfolio("top", requirements)
-  found = survey(scan, requirements, Set.of([sha256.sha256("Job:")]), 1)
+  found = survey(scan, requirements, Set.of([sha256.sha256("Job:")]), 1, Rulings())
   expect found.problem == Problem { needs: [2, 1], filed: [[0, 1], [1]], max_uses: 1 }
   expect found.skills[0].items.map(item => item.status) == [:piece(0), :piece(0), :blank_form]
   expect found.skills[1].items.map(item => item.status)
