@@ -33,9 +33,34 @@ fn contents_of(path: Path, listed: io.Stat) -> Contents {
   :read(digest)
 }
 
+// Returns the contents of all the forms that these --blank paths supply.
+pub fn all_blank_forms(supplied: [Path]) -> Set<Digest> {
+  // Rule 9: every --blank supplies at least one form, and all of its forms are in the result.
+  claim if succeeds {
+    every blank in supplied {
+      any blank_forms(path, _) returned digests {
+        path == blank and not digests.is_empty() and every digest in digests { result.has(digest) }
+      }
+    }
+  }
+
+  // Nothing else is.
+  claim if succeeds {
+    every digest in result {
+      any blank_forms(_, _) returned digests { digests.has(digest) }
+    }
+  }
+
+  claim before blank_forms(path, others) { supplied.has(path) and others == supplied }
+
+  var blanks = Set<Digest>()
+  for path in supplied { blanks.extend(blank_forms(path, supplied)) }
+  blanks
+}
+
 // Returns the contents of a blank form, or of all those in a folder. `supplied` has the path of
 // every --blank, since the folder's links may lead to those.
-pub fn blank_forms(path: Path, supplied: [Path]) -> List<Digest> {
+fn blank_forms(path: Path, supplied: [Path]) -> List<Digest> {
   claim if succeeds { not result.is_empty() }
 
   stat = io.stat(path) else fail io.error(path, :missing)

@@ -2,17 +2,15 @@ import cli
 import file_changes { Snapshot }
 import io
 import system
-import ./allocation
+import ./assessing { Inputs, assess }
 import ./contents { NoBlankForms, UnreadableBlank }
 import ./definitions { can_fill_everything }
-import ./pieces { Digest }
 import ./problem { MaxUses }
 import ./report
-import ./requirements { Invalid }
+import ./requirements { Invalid, Requirement }
 import ./rulings { InvalidRuling, Rulings, RulingsFile }
 import ./scanning { scan_portfolio }
 import ./signing { CannotSave, CannotSign }
-import ./survey
 import ./walk
 
 // Decides which skills have enough separate pieces of evidence. PORTFOLIO has a folder for each.
@@ -50,7 +48,8 @@ const search_steps = 500_000_000
 
 // There's one way to change a file. It's taken once at most, and never for one in the portfolio.
 claim never uses files except [files.read, Snapshot.replace_if_unchanged, io.sync_parent]
-claim never uses Snapshot.replace_if_unchanged except [run]
+claim never uses Snapshot.replace_if_unchanged except [signing.sign]
+claim never uses signing.sign except [run]
 
 claim before Snapshot.replace_if_unchanged(_, path, _) {
   not Snapshot.replace_if_unchanged called
@@ -61,185 +60,124 @@ claim before Snapshot.replace_if_unchanged(_, path, _) {
 }
 
 fn run(options: Options) -> Outcome {
-  // The survey gets the coordinator's portfolio, list and limit, and just the blanks supplied.
-  claim before survey.survey(scan, listed, _, max_uses, _) {
-    last scan_portfolio(portfolio, skills) returned scanned
-      and identical(scanned, scan)
-      and portfolio == options.portfolio.path()
-      and skills == listed
-      and max_uses == options.max_uses
-      and last requirements.parse returned parsed
-      and parsed == listed
+  // Only --sign signs, and it does so in the file of rulings that was read.
+  claim before signing.sign(inputs, file) {
+    not options.sign.is_empty()
+      and last read_inputs(options) returned given
+      and identical(given, inputs)
+      and identical(given.rulings.file, some(file))
   }
 
-  // Every --blank supplies at least one form, or there is no survey.
-  claim before survey.survey(_, _, blanks, _, _) {
-    every form in options.blank {
-      any contents.blank_forms(path, _) returned digests {
-        path == form.path()
-          and not digests.is_empty()
-          and every digest in digests { blanks.has(digest) }
-      }
-    }
-  }
-
-  claim before survey.survey(_, _, blanks, _, _) {
-    every digest in blanks {
-      any contents.blank_forms(_, _) returned digests { digests.has(digest) }
-    }
-  }
-
-  claim before contents.blank_forms(path, supplied) {
-    (any form in options.blank { path == form.path() }) and every other in supplied {
-      any form in options.blank { other == form.path() }
-    }
-  }
-
-  claim before requirements.parse(text) {
-    last io.read_text(path) returned whole and path == options.needs.path() and whole == text
-  }
-
-  // It gets the rulings that were read from --rulings, and has none without that.
-  claim before survey.survey(_, _, _, _, ruled) {
-    if options.rulings is none {
-      identical(ruled, Rulings())
-    } else {
-      last rulings.parse returned parsed and identical(ruled, parsed)
-    }
-  }
-
-  claim before rulings.parse(source, listed, max_uses) {
-    last io.read_text(path) returned whole
-      and options.rulings is some(file)
-      and path == file.path()
-      and (whole == source.text
-        or (last signing.with_lines returned extended and extended == source.text))
-      and max_uses == options.max_uses
-      and last requirements.parse returned parsed
-      and parsed == listed
-  }
-
-  // Rule 11: only the file of rulings is saved, only if it's as it was read, and with all of that.
-  claim before Snapshot.replace_if_unchanged(seen, path, saved) {
-    options.rulings is some(file)
-      and path == file.path()
-      and last io.read_text(from) returned whole
-      and from == path
-      and seen.bytes is some(was)
-      and was == whole.bytes
-      and saved.starts_with(was)
-  }
-
-  // Rule 12: the lines are for the named skills' counted pieces, in the survey that was just made.
-  claim if options.sign.is_empty() { signing.with_lines never called }
-  claim before signing.counted(found, allocated, skills) {
-    last signing.find_skills(names, listed) returned named
-      and names == options.sign
-      and named == skills
-      and last requirements.parse returned parsed
-      and parsed == listed
-      and last survey.survey returned surveyed
-      and identical(surveyed, found)
-      and last allocation.allocate(posed, max_steps) returned answer
-      and identical(posed, found.problem)
-      and (max_steps is none) == options.exhaustive
-      and answer == allocated
-  }
-
-  claim before signing.with_lines(text, found, sign_offs) {
-    last signing.counted(surveyed, _, _) returned counted
-      and identical(surveyed, found)
-      and counted == sign_offs
-      and last io.read_text returned whole
-      and whole == text
-  }
-
-  // Rule 13: what's saved is that text, and a survey has accepted it.
-  claim before Snapshot.replace_if_unchanged(_, _, saved) {
-    last signing.with_lines returned extended
-      and extended.bytes == saved
-      and last rulings.parse(source, _, _) returned parsed
-      and source.text == extended
-      and last survey.survey(_, _, _, _, ruled) returned _
-      and identical(ruled, parsed)
-  }
-
-  // New lines are saved before they're reported, and nothing is refused once they have been.
-  claim before report.report(_, _, _) {
-    if signing.with_lines called { signing.replace_text returned _ }
-  }
-
+  // Nothing is refused once the lines have been saved.
   claim if signing.replace_text returned _ { succeeds and result != :no_survey }
 
-  // The report gets that survey, and the allocation of its pieces, which had no limit on the search
-  // if it's exhaustive.
-  claim before report.report(found, _, _) {
-    last survey.survey returned surveyed and identical(surveyed, found)
-  }
-
+  // The report is of those inputs, with any lines that --sign has added.
   claim before report.report(found, allocated, _) {
-    last allocation.allocate(posed, max_steps) returned answer
-      and identical(posed, found.problem)
-      and (max_steps is none) == options.exhaustive
-      and answer == allocated
+    last assess(inputs, ruled) returned made
+      and identical(made.survey, found)
+      and made.allocation == allocated
+      and last read_inputs(options) returned given
+      and identical(given, inputs)
+      and if options.sign.is_empty() {
+        identical(ruled, given.rulings)
+      } else {
+        last signing.sign returned signed and identical(signed, made)
+      }
   }
 
   // The verdict is a shortfall only if no allocation that keeps the rulings could fill every
   // requirement, and it's enough only if one does.
-  claim if succeeds and result == :shortfall {
-    last survey.survey returned found and not can_fill_everything(found.problem)
+  claim if succeeds and result is :enough | :shortfall {
+    last assess returned made and (result == :enough) == can_fill_everything(made.survey.problem)
   }
 
-  claim if succeeds and result == :enough {
-    last survey.survey returned found and can_fill_everything(found.problem)
-  }
-
-  required = requirements.parse(io.read_text(options.needs.path()))
-  ruled = if options.rulings is some(given) {
-    file = RulingsFile { name: given.text(), path: given.path(), text: io.read_text(given.path()) }
-    rulings.parse(file, required, options.max_uses)
+  inputs = read_inputs(options)
+  assessed = if inputs.rulings.file is some(file) and not options.sign.is_empty() {
+    signing.sign(inputs, file)
   } else {
-    Rulings()
+    assess(inputs, inputs.rulings)
   }
 
-  skills_to_sign = signing.find_skills(options.sign, required)
+  shows_fingerprints = inputs.rulings.file is not none
+  io.write_stdout(report.report(assessed.survey, assessed.allocation, shows_fingerprints)) catch e {
+    return complain(:lost_output, "the report is incomplete: {e}")
+  }
 
-  var blanks = Set<Digest>()
-  supplied = options.blank.map(form => form.path())
-  for form in options.blank { blanks.extend(contents.blank_forms(form.path(), supplied)) }
+  if assessed.allocation.groups.is_empty() { :enough } else { :shortfall }
+}
+
+// Reads all that the options name. If there are several mistakes, this order decides which is told.
+fn read_inputs(options: Options) -> Inputs {
+  // The limits are the coordinator's, and so are the skills that are listed and to be signed.
+  claim if succeeds {
+    result.max_uses == options.max_uses
+      and (result.max_steps is none) == options.exhaustive
+      and last read_needs(options.needs) returned listed
+      and listed == result.requirements
+      and last signing.find_skills(options.sign, listed) returned named
+      and named == result.skills_to_sign
+  }
+
+  // So are the rulings, the blank forms and the portfolio.
+  claim if succeeds {
+    last read_rulings(options, result.requirements) returned ruled
+      and identical(ruled, result.rulings)
+      and result.blank_paths == options.blank.map(blank => blank.path())
+      and last contents.all_blank_forms(result.blank_paths) returned blanks
+      and blanks == result.blanks
+      and last scan_portfolio(portfolio, skills) returned scanned
+      and portfolio == options.portfolio.path()
+      and skills == result.requirements
+      and identical(scanned, result.scan)
+  }
+
+  required = read_needs(options.needs)
+  ruled = read_rulings(options, required)
+  skills_to_sign = signing.find_skills(options.sign, required)
+  blank_paths = options.blank.map(blank => blank.path())
+  blanks = contents.all_blank_forms(blank_paths)
 
   // The runtime is what lets links into these. A mistyped one would only show up as a shortfall.
   for folder in options.linked { _ = walk.folder_id(folder.path()) }
 
   scan = scan_portfolio(options.portfolio.path(), required)
-  max_steps: Int? = if options.exhaustive { none } else { search_steps }
-  var found = survey.survey(scan, required, blanks, options.max_uses, ruled)
-  var allocated = allocation.allocate(found.problem, max_steps)
+  Inputs {
+    requirements: required,
+    max_uses: options.max_uses,
+    rulings: ruled,
+    skills_to_sign,
+    blank_paths,
+    blanks,
+    scan,
+    max_steps: if options.exhaustive { none } else { search_steps },
+  }
+}
 
-  // Signing can change how the other skills are served, so the survey is made again. Saving comes
-  // last, so that a refusal leaves the file as it was.
-  sign_offs = signing.counted(found, allocated, skills_to_sign)
-  if ruled.file is some(file) and not sign_offs.is_empty() {
-    prove skills_to_sign.has(sign_offs[0].skill)
-    extended = signing.with_lines(file.text, found, sign_offs)
-    found = {
-      with_sign_offs =
-        rulings.parse(RulingsFile { ..file, text: extended }, required, options.max_uses)
-      survey.survey(scan, required, blanks, options.max_uses, with_sign_offs)
-    } catch invalid {
-      fail signing.blame(invalid, extended, found, sign_offs)
-    }
-
-    allocated = allocation.allocate(found.problem, max_steps)
-    signing.save(file, extended, scan, supplied)
+fn read_needs(needs: cli.File) -> List<Requirement> {
+  claim if succeeds {
+    last io.read_text(needs.path()) returned whole
+      and last requirements.parse(whole) returned parsed
+      and parsed == result
   }
 
-  text = report.report(found, allocated, shows_fingerprints: ruled.file is not none)
-  io.write_stdout(text) catch e {
-    return complain(:lost_output, "the report is incomplete: {e}")
+  requirements.parse(io.read_text(needs.path()))
+}
+
+fn read_rulings(options: Options, required: [Requirement]) -> Rulings {
+  // They're all that was read from --rulings, and there are none without that.
+  claim if succeeds and options.rulings is none { identical(result, Rulings()) }
+  claim if succeeds and options.rulings is some(given) {
+    result.file is some(file)
+      and file.path == given.path()
+      and last io.read_text(file.path) returned whole
+      and whole == file.text
+      and last rulings.parse(file, required, options.max_uses) returned parsed
+      and identical(parsed, result)
   }
 
-  if allocated.groups.is_empty() { :enough } else { :shortfall }
+  given = options.rulings else return Rulings()
+  file = RulingsFile { name: given.text(), path: given.path(), text: io.read_text(given.path()) }
+  rulings.parse(file, required, options.max_uses)
 }
 
 fn complain(outcome: Outcome, message: Str) -> Outcome {

@@ -2,6 +2,7 @@
 // command. Those in end_to_end/ do the same for one subject each.
 import random
 import server/scenarios { main_host, run_command, start_command, write_file }
+import ./allocation
 import ./end_to_end/helpers { Content, Folder, refusal, reported, with_boiler_and_gate, with_files }
 import ./problem { Problem }
 

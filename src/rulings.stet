@@ -50,6 +50,8 @@ const spaces = ascii_set(" \t")
 
 // Fails at the first line that can't be kept along with those above it, whatever is filed.
 pub fn parse(file: RulingsFile, requirements: [Requirement], max_uses: MaxUses) -> Rulings {
+  claim if succeeds { identical(result.file, some(file)) }
+
   var skills = Map<Text, Size>()
   for skill, requirement in requirements { skills[requirement.skill] = skill }
 

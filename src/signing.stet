@@ -1,8 +1,9 @@
-// Works out the lines that --sign adds to the file of rulings, and saves them.
+// Carries out --sign: picks the pieces, words their lines, and saves those in the file of rulings.
 import file_changes { Snapshot }
 import file_details
 import io
 import ./allocation { Allocation }
+import ./assessing { Assessment, Inputs, assess }
 import ./list_file
 import ./requirements { Requirement }
 import ./rulings { InvalidRuling, Mistake, RulingsFile }
@@ -10,7 +11,7 @@ import ./scanning { Scan }
 import ./survey { Survey }
 import ./walk { Found }
 
-pub data SignOff { skill: Size, piece: Size }
+data SignOff { skill: Size, piece: Size }
 
 // `refused` is what a survey would say of one of the skill's new lines.
 pub type Obstacle = unlisted | short(by: Int) | refused(Mistake)
@@ -47,8 +48,64 @@ pub fn find_skills(names: [Text], requirements: [Requirement]) -> List<Size> {
   skills.filter(skill => names.has(requirements[skill].skill))
 }
 
+// Signs what counts for the named skills, and returns what the next survey would find. `file` is
+// the one that the inputs' rulings came from.
+pub fn sign(inputs: Inputs, file: RulingsFile) -> Assessment {
+  // Rule 12: the lines are for the named skills' counted pieces, in the survey that was just made.
+  claim before with_lines(written, found, sign_offs) {
+    written == file.text
+      and last assess(given, ruled) returned made
+      and identical(given, inputs)
+      and identical(ruled, inputs.rulings)
+      and identical(made.survey, found)
+      and last counted(found, made.allocation, inputs.skills_to_sign) returned picked
+      and picked == sign_offs
+  }
+
+  // Rule 11: only that file is saved, only if it's as it was read, and with all of that.
+  claim before Snapshot.replace_if_unchanged(seen, path, saved) {
+    path == file.path
+      and seen.bytes is some(was)
+      and was == file.text.bytes
+      and saved.starts_with(was)
+  }
+
+  // Rule 13: what's saved is the text with those lines, and a survey has accepted it.
+  claim before Snapshot.replace_if_unchanged(_, _, saved) {
+    last with_lines returned extended and extended.bytes == saved and was_assessed(inputs, extended)
+  }
+
+  // The result is the last survey, which has any new lines, and those have been saved.
+  claim if succeeds {
+    last assess(given, ruled) returned made
+      and identical(given, inputs)
+      and identical(made, result)
+      and ((with_lines never called and identical(ruled, inputs.rulings))
+        or (last with_lines returned extended
+          and was_assessed(inputs, extended)
+          and replace_text returned _))
+  }
+
+  unsigned = assess(inputs, inputs.rulings)
+  sign_offs = counted(unsigned.survey, unsigned.allocation, inputs.skills_to_sign)
+  if sign_offs.is_empty() { return unsigned }
+
+  // Signing can change how the other skills are served, so the survey is made again. Saving comes
+  // last, so that a refusal leaves the file as it was.
+  extended = RulingsFile { ..file, text: with_lines(file.text, unsigned.survey, sign_offs) }
+  signed = {
+    with_sign_offs = rulings.parse(extended, inputs.requirements, inputs.max_uses)
+    assess(inputs, with_sign_offs)
+  } catch invalid {
+    fail blame(invalid, extended.text, unsigned.survey, sign_offs)
+  }
+
+  save(inputs, file, extended.text)
+  signed
+}
+
 // Returns a sign-off for each row that the report would call "counted" under these skills.
-pub fn counted(found: Survey, allocated: Allocation, skills: [Size]) -> List<SignOff> {
+fn counted(found: Survey, allocated: Allocation, skills: [Size]) -> List<SignOff> {
   // Rule 12, and no counted piece is left out.
   claim if succeeds {
     every sign_off in result {
@@ -94,7 +151,7 @@ pub fn counted(found: Survey, allocated: Allocation, skills: [Size]) -> List<Sig
 }
 
 // Returns the file of rulings with a line added for each sign-off.
-pub fn with_lines(written: Str, found: Survey, sign_offs: [SignOff]) -> Text {
+fn with_lines(written: Str, found: Survey, sign_offs: [SignOff]) -> Text {
   claim result.starts_with(written)
 
   line_end = if written.is_empty() or written.ends_with("\n") { "" } else { "\n" }
@@ -107,19 +164,22 @@ pub fn with_lines(written: Str, found: Survey, sign_offs: [SignOff]) -> Text {
 
 // Names the skill whose line in `text` was refused. The lines that were there before have already
 // been accepted, so it's one of the sign-offs at the end.
-pub fn blame(invalid: InvalidRuling, text: Str, found: Survey, sign_offs: [SignOff]) -> CannotSign {
+fn blame(invalid: InvalidRuling, text: Str, found: Survey, sign_offs: [SignOff]) -> CannotSign {
   from_end = list_file.lines(text).count(line => line.number >= invalid.line_number)
   sign_off = sign_offs[sign_offs.size - from_end]
   CannotSign { skill: found.skills[sign_off.skill].name, why: :refused(invalid.mistake) }
 }
 
 // Saves the longer text, unless the file is one that mustn't be changed.
-pub fn save(file: RulingsFile, extended: Str, scan: Scan, blank_paths: [Path]) {
+fn save(inputs: Inputs, file: RulingsFile, extended: Str) {
   path = file.path
   {
     if io.stat(path)?.kind != :file { fail CannotSave { reason: "it isn't an ordinary file" } }
-    if is_in_portfolio(path, scan) { fail CannotSave { reason: "it's part of the portfolio" } }
-    for blank_path in blank_paths {
+    if is_in_portfolio(path, inputs.scan) {
+      fail CannotSave { reason: "it's part of the portfolio" }
+    }
+
+    for blank_path in inputs.blank_paths {
       if io.is_within(path, blank_path) { fail CannotSave { reason: "it's among the blank forms" } }
     }
 
@@ -176,7 +236,7 @@ fn may_lead_to(found: Found, file: io.Stat) -> Bool {
 // be as it was read, or a ruling that was made meanwhile would be lost.
 fn replace_text(path: Path, written: Str, extended: Str) {
   Snapshot { bytes: copy written.bytes }.replace_if_unchanged(path, extended) catch failure {
-    // The last step, which syncs the folder, can fail with the lines in place. Another run may have
+    // The last step, which syncs the folder, can fail with the lines saved. Another run may have
     // seen them by now, so they aren't taken back.
     now = io.read(path) catch _ { fail failure }
     if not now.starts_with(extended) { fail failure }
@@ -189,6 +249,15 @@ fn replace_text(path: Path, written: Str, extended: Str) {
 }
 
 // The rest of this file has the terms that the claims use. None of it is run.
+
+// The last assessment was of these inputs, under the rulings in this text.
+spec fn was_assessed(inputs: Inputs, text: Str) -> Bool {
+  last rulings.parse(file, inputs.requirements, inputs.max_uses) returned parsed
+    and file.text == text
+    and last assess(given, ruled) returned _
+    and identical(given, inputs)
+    and identical(ruled, parsed)
+}
 
 spec fn is_counted(found: Survey, allocated: Allocation, skill: Size, piece: Size) -> Bool {
   allocated.served.get(piece) is some(served)
