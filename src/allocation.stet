@@ -116,9 +116,9 @@ pub fn places_without_sign_offs(problem: Problem) -> Int {
 }
 
 fn propose(problem: Problem, max_steps: Int?) -> Allocation {
-  skills: List<Size> = List.filled_by(problem.needs.size, skill => skill)
+  skills = problem.skills()
   choice = search.most_skills(problem, max_steps)
-  var matching = Matching(problem)
+  var matching = Matching(problem.remainder())
   for skill in choice.skills + skills { matching.fill(skill) }
 
   competition = matching.competition(skills)

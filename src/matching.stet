@@ -4,7 +4,7 @@
 //
 // It deals only in the places and uses that the sign-offs leave, so no swap can undo one.
 import graph
-import ./problem { Problem, Rivalry }
+import ./problem { Remainder, Rivalry }
 
 // `taker` would like `piece`, which another skill would have to give up.
 data Request { taker: Size, piece: Size }
@@ -13,14 +13,14 @@ data Request { taker: Size, piece: Size }
 pub data Competition { groups: List<List<Size>>, rivalries: List<Rivalry> }
 
 pub type Matching {
-  pub readonly needs: List<Size>,  // for each skill, how many pieces it needs besides signed ones
+  pub readonly needs_left: List<Size>,    // for each skill, as in Remainder
   pub readonly served: List<List<Size>>,  // for each piece, the skills that it serves
-  pub readonly given: List<Size>,  // for each skill, how many pieces it has
-  pub readonly steps: Int = 0,  // how many times a piece has been looked at
-  candidates: List<List<Size>>,  // for each skill, the pieces that it may compete for
-  max_uses: List<Int>,  // for each piece, how many skills it may be given to
-  // A search marks what it reaches with its own number, so that nothing has to be cleared.
-  search: Int = 0,
+  pub readonly given: List<Size>,         // for each skill, how many pieces it has
+  pub readonly steps: Int = 0,            // how many times a piece has been looked at
+  candidates: List<List<Size>>,           // for each skill, the pieces that it may compete for
+  uses_left: List<Int>,                   // for each piece, as in Remainder
+  // Each call of `find_room` marks what it reaches with a new number, so nothing has to be cleared.
+  mark: Int = 0,
   skill_marks: List<Int>,
   piece_marks: List<Int>,
   requests: List<Request>,  // for each marked skill, what it was asked to give up
@@ -30,42 +30,36 @@ pub type Matching {
 const worth_a_sweep = 8
 
 // Starts with nothing given.
-pub fn Matching.new(problem: Problem) -> Matching {
-  skill_count = problem.needs.size
-  piece_count = problem.filed.size
-  var needs = problem.needs
-  for _, skills in problem.signed {
-    for skill in skills { needs[skill] -= 1 }
-  }
-
-  contenders = List.filled_by(piece_count, piece => problem.contenders(piece))
+pub fn Matching.new(remainder: Remainder) -> Matching {
+  skill_count = remainder.needs_left.size
+  piece_count = remainder.uses_left.size
   var candidates = List.filled(skill_count, List<Size>())
-  for piece, skills in contenders {
+  for piece, skills in remainder.contenders {
     for skill in skills { candidates[skill].push(piece) }
   }
 
   // Trying the least shared pieces first avoids most swaps, and most reuse.
-  for edit pieces in candidates { pieces.sort_by(piece => contenders[piece].size) }
+  for edit pieces in candidates { pieces.sort_by(piece => remainder.contenders[piece].size) }
 
   Matching {
-    needs,
+    needs_left: remainder.needs_left,
     served: List.filled(piece_count, List<Size>()),
     given: List.filled(skill_count, 0),
     candidates,
-    max_uses: List.filled_by(piece_count, piece => problem.uses_left(piece)),
+    uses_left: remainder.uses_left,
     skill_marks: List.filled(skill_count, 0),
     piece_marks: List.filled(piece_count, 0),
     requests: List.filled(skill_count, Request { taker: 0, piece: 0 }),
   }
 }
 
-pub fn Matching.is_met(self, skill: Size) -> Bool { @given[skill] == @needs[skill] }
+pub fn Matching.is_met(self, skill: Size) -> Bool { @given[skill] == @needs_left[skill] }
 
 // Gives the skill as much of its need as it can have without any other skill losing out.
 pub fn Matching.fill(edit self, skill: Size) {
   @steps += 1
   for piece in @candidates[skill] {
-    if @given[skill] == @needs[skill] { return }
+    if @given[skill] == @needs_left[skill] { return }
     @steps += 1
     if @is_spare(piece, skill) {
       @served[piece].push(skill)
@@ -73,7 +67,7 @@ pub fn Matching.fill(edit self, skill: Size) {
     }
   }
 
-  if @needs[skill] - @given[skill] >= worth_a_sweep { @make_single_swaps(skill) }
+  if @needs_left[skill] - @given[skill] >= worth_a_sweep { @make_single_swaps(skill) }
   while not @is_met(skill) {
     last = @find_room(skill) else return
     @pass_along(last, skill)
@@ -107,7 +101,7 @@ fn Matching.make_single_swaps(edit self, skill: Size) {
 
 // Whether the skill could be given this candidate with no swap.
 fn Matching.is_spare(self, piece: Size, skill: Size) -> Bool {
-  @served[piece].size < @max_uses[piece] and not @served[piece].has(skill)
+  @served[piece].size < @uses_left[piece] and not @served[piece].has(skill)
 }
 
 // Takes back all of the skill's pieces.
@@ -120,21 +114,21 @@ pub fn Matching.release(edit self, skill: Size) {
 // Searches breadth first for a chain of swaps that would free a piece for `start`. Returns the
 // chain's last request, which is for a piece that has a use to spare.
 fn Matching.find_room(edit self, start: Size) -> Request? {
-  @search += 1
-  @skill_marks[start] = @search
+  @mark += 1
+  @skill_marks[start] = @mark
   var queue: List<Size> = [start], next = 0
   while next < queue.size {
     taker = queue[next]
     next += 1
     for piece in @candidates[taker] {
       @steps += 1
-      if @piece_marks[piece] == @search or @served[piece].has(taker) { continue }
-      if @served[piece].size < @max_uses[piece] { return Request { taker, piece } }
+      if @piece_marks[piece] == @mark or @served[piece].has(taker) { continue }
+      if @served[piece].size < @uses_left[piece] { return Request { taker, piece } }
 
-      @piece_marks[piece] = @search
+      @piece_marks[piece] = @mark
       for holder in @served[piece] {
-        if @skill_marks[holder] == @search { continue }
-        @skill_marks[holder] = @search
+        if @skill_marks[holder] == @mark { continue }
+        @skill_marks[holder] = @mark
         @requests[holder] = Request { taker, piece }
         queue.push(holder)
       }

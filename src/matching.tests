@@ -1,7 +1,8 @@
 import random
+import ./problem { Problem }
 
 fn filled_in_order(problem: Problem) -> Matching {
-  var matching = Matching(problem)
+  var matching = Matching(problem.remainder())
   for skill in 0..problem.needs.size { matching.fill(skill) }
   matching
 }
@@ -49,7 +50,7 @@ test "a skill that lacks many pieces gets those that a search for each would fin
     problem.filed.push(skills)
   }
 
-  var slow = Matching(problem)
+  var slow = Matching(problem.remainder())
   for skill in 0..6 {
     while not slow.is_met(skill) and slow.find_room(skill) is some(last) {
       slow.pass_along(last, skill)

@@ -37,7 +37,7 @@ fn notes_on_rulings(survey: Survey, allocation: Allocation) -> Text {
 }
 
 fn required_places(survey: Survey) -> i128 {
-  check.total_need(survey.problem, List.filled_by(survey.problem.needs.size, skill => skill))
+  check.total_need(survey.problem, survey.problem.skills())
 }
 
 fn sections(survey: Survey, allocation: Allocation, shows_fingerprints: Bool) -> List<List<Text>> {
@@ -63,7 +63,7 @@ fn sections(survey: Survey, allocation: Allocation, shows_fingerprints: Bool) ->
 
 fn summary(survey: Survey, allocation: Allocation) -> List<Text> {
   problem = survey.problem
-  skills: List<Size> = List.filled_by(problem.needs.size, skill => skill)
+  skills = problem.skills()
   met_count = skills.count(skill => allocation.given[skill] == problem.needs[skill])
   var lines: List<Text> = [
     "Skills with enough evidence: {met_count} of {skills.size}",

@@ -1,21 +1,18 @@
 // Works out what the skills really compete for. A piece is scarce if it has fewer uses left than
 // contenders. Any other piece is theirs for the taking, as a skill's own pieces are.
-import ./problem { Problem }
+import ./problem { Remainder }
 
 pub type Scarcity {
   pub readonly wants: List<Size>,  // for each skill, how many scarce pieces would complete it
   pieces: List<List<Size>>,        // for each skill, the scarce pieces that it may compete for
-  uses: List<Int>,                 // for each piece, how many uses it has left
+  uses_left: List<Int>,            // for each piece, as in Remainder
 }
 
-// `needs` leaves out the places that are signed.
-pub fn Scarcity.new(problem: Problem, needs: [Size]) -> Scarcity {
-  uses = List.filled_by(problem.filed.size, piece => problem.uses_left(piece))
-  var wants = copy needs, pieces = List.filled(needs.size, List<Size>())
-  for piece, use_count in uses {
-    contenders = problem.contenders(piece)
+pub fn Scarcity.new(remainder: Remainder) -> Scarcity {
+  var wants = copy remainder.needs_left, pieces = List.filled(wants.size, List<Size>())
+  for piece, contenders in remainder.contenders {
     for skill in contenders {
-      if use_count < contenders.size {
+      if remainder.uses_left[piece] < contenders.size {
         pieces[skill].push(piece)
       } else if wants[skill] > 0 {
         wants[skill] -= 1
@@ -23,7 +20,7 @@ pub fn Scarcity.new(problem: Problem, needs: [Size]) -> Scarcity {
     }
   }
 
-  Scarcity { wants, pieces, uses }
+  Scarcity { wants, pieces, uses_left: remainder.uses_left }
 }
 
 // Puts first the skills that want the fewest scarce pieces.
@@ -36,7 +33,7 @@ pub fn Scarcity.in_order(self, skills: [Size]) -> List<Size> {
 // be completed. Taking the pieces with the most uses left never spoils that (Gale and Ryser).
 pub fn Scarcity.most_if_pooled(self, skills: [Size]) -> Int {
   pooled = Set.of(skills.flat_map(skill => @pieces[skill]))
-  var left = Heap.of(pooled.map(piece => @uses[piece]), is_more)
+  var left = Heap.of(pooled.map(piece => @uses_left[piece]), is_more)
   for completed, skill in @in_order(skills) {
     var taken = List<Int>()
     for _ in 0..@wants[skill] {

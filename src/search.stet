@@ -27,10 +27,9 @@ const whole_skill = 1 << 20
 pub fn most_skills(problem: Problem, max_steps: Int?) -> Choice {
   claim if max_steps is none { result.is_most }
 
-  matching = Matching(problem)
-  var search = Search { scarcity: Scarcity(problem, matching.needs), matching, max_steps }
-  skills: List<Size> = List.filled_by(problem.needs.size, skill => skill)
-  by_need = skills.sorted_by(skill => search.matching.needs[skill])
+  remainder = problem.remainder()
+  var search = Search { matching: Matching(remainder), scarcity: Scarcity(remainder), max_steps }
+  by_need = problem.skills().sorted_by(skill => remainder.needs_left[skill])
   division = search.divide(by_need)
 
   var chosen = division.safe
@@ -117,7 +116,7 @@ fn Search.divide(edit self, open: [Size]) -> Division {
 // How much a skill in a contest has of the scarce pieces that it wants. This rounds up, so that a
 // bound is never too low.
 fn Search.fraction_filled(self, skill: Size) -> Int {
-  lack = @matching.needs[skill] - @matching.given[skill]
+  lack = @matching.needs_left[skill] - @matching.given[skill]
   whole_skill - lack * whole_skill / @scarcity.wants[skill]
 }
 

@@ -135,7 +135,7 @@ test "up to 50 skills with their own pieces and the same shared ones need no sea
   choice = most_skills(problem, 0)
   expect choice.is_most and Set.of(choice.skills).size == most_in_pool(problem, shared_count)
 
-  var matching = Matching(problem)
+  var matching = Matching(problem.remainder())
   for skill in choice.skills { matching.fill(skill) }
   expect choice.skills.all(skill => matching.is_met(skill))
 }

@@ -44,8 +44,12 @@ pub fn find_skills(names: [Text], requirements: [Requirement]) -> List<Size> {
     }
   }
 
-  skills: List<Size> = List.filled_by(requirements.size, skill => skill)
-  skills.filter(skill => names.has(requirements[skill].skill))
+  var skills = List<Size>()
+  for skill, requirement in requirements {
+    if names.has(requirement.skill) { skills.push(skill) }
+  }
+
+  skills
 }
 
 // Signs what counts for the named skills, and returns what the next survey would find. `file` is
