@@ -6,48 +6,37 @@ import ./rulings { Fingerprint }
 import ./survey { Item, Survey }
 import ./walk { Omission }
 
+// A line before it's made safe to print. One that quotes a ruling keeps its tabs, which the
+// coordinator may have put between its words.
+type ReportLine = plain(Text) | quoting_ruling(Text)
+
 pub fn report(survey: Survey, allocation: Allocation, shows_fingerprints: Bool) -> Text {
-  // The apprentice chose the names, and mustn't be able to forge a line with one.
-  var texts = sections(survey, allocation, shows_fingerprints)
-    .map(lines => lines.map(line => "{printf.replace_control_chars(line)}\n").join(""))
-  texts[0].add(notes_on_rulings(survey, allocation))
-  texts.join("\n")
+  sections(survey, allocation, shows_fingerprints)
+    .map(lines => lines.map(line => "{line.safe_text()}\n").join(""))
+    .join("\n")
 }
 
-// These end the summary.
-fn notes_on_rulings(survey: Survey, allocation: Allocation) -> Text {
-  var notes = ""
-  for line in survey.unmatched {
-    // The coordinator wrote this line, and may have put tabs between its words.
-    written = line.text.split('\t').map(part => printf.replace_control_chars(part)).join("\t")
-    notes.add("Line {line.number} of the rulings matches nothing: {written}\n")
+// The apprentice chose the names, and mustn't be able to forge a line with one.
+fn ReportLine.safe_text(self) -> Text {
+  match self {
+    :plain(text) => printf.replace_control_chars(text)
+    :quoting_ruling(text) =>
+      text.split('\t').map(part => printf.replace_control_chars(part)).join("\t")
   }
-
-  // Sign-offs can only cost a place if there are some, and a place is empty.
-  if not survey.problem.signed.is_empty() and not allocation.groups.is_empty() {
-    places = places_without_sign_offs(survey.problem)
-    if places > allocation.given.sum() {
-      notes.add(
-        "Places that could be filled without the sign-offs: {places} of {required_places(survey)}\n"
-      )
-    }
-  }
-
-  notes
 }
 
-fn required_places(survey: Survey) -> i128 {
-  check.total_need(survey.problem, survey.problem.skills())
-}
-
-fn sections(survey: Survey, allocation: Allocation, shows_fingerprints: Bool) -> List<List<Text>> {
+fn sections(
+  survey: Survey,
+  allocation: Allocation,
+  shows_fingerprints: Bool,
+) -> List<List<ReportLine>> {
   // After the summary, each group's section has a row for all that couldn't be read in its folders.
   claim result.size == 1 + allocation.groups.size + survey.skills.size
   claim every at, group in allocation.groups {
     every skill in group {
       skill < survey.skills.size and every item in survey.skills[skill].items {
         if item.status is :omitted(why) and why.may_hide_evidence() {
-          result[1 + at].has(omission_row(item.name, why))
+          result[1 + at].has(:plain(omission_row(item.name, why)))
         }
       }
     }
@@ -61,35 +50,54 @@ fn sections(survey: Survey, allocation: Allocation, shows_fingerprints: Bool) ->
   [summary(survey, allocation)] + shortfalls + details
 }
 
-fn summary(survey: Survey, allocation: Allocation) -> List<Text> {
+fn summary(survey: Survey, allocation: Allocation) -> List<ReportLine> {
   problem = survey.problem
   skills = problem.skills()
   met_count = skills.count(skill => allocation.given[skill] == problem.needs[skill])
-  var lines: List<Text> = [
-    "Skills with enough evidence: {met_count} of {skills.size}",
-    "Required places filled: {allocation.given.sum()} of {required_places(survey)}",
-    "Separate pieces: {problem.filed.size}, each usable for {problem.max_uses.with_noun("skill", "skills")}",
-    "Blank forms supplied: {survey.blank_count}",
+  filled = allocation.given.sum()
+  required = check.total_need(problem, skills)
+  limit = problem.max_uses.with_noun("skill", "skills")
+  var lines: List<ReportLine> = [
+    :plain("Skills with enough evidence: {met_count} of {skills.size}"),
+    :plain("Required places filled: {filled} of {required}"),
+    :plain("Separate pieces: {problem.filed.size}, each usable for {limit}"),
+    :plain("Blank forms supplied: {survey.blank_count}"),
   ]
 
   if not survey.other_folders.is_empty() {
-    lines.push("Folders that match no skill: {survey.other_folders.join(", ")}")
+    lines.push(:plain("Folders that match no skill: {survey.other_folders.join(", ")}"))
   }
 
   if not allocation.completes_most {
-    lines.push("The search was cut short. No allocation fills more places, but one might complete")
-    lines.push("more skills. To find out, use --exhaustive.")
+    lines += [
+      :plain("The search was cut short. No allocation fills more places, but one might complete"),
+      :plain("more skills. To find out, use --exhaustive."),
+    ]
+  }
+
+  for line in survey.unmatched {
+    lines.push(:quoting_ruling("Line {line.number} of the rulings matches nothing: {line.text}"))
+  }
+
+  // Sign-offs can only cost a place if there are some, and a place is empty.
+  if not problem.signed.is_empty() and not allocation.groups.is_empty() {
+    places = places_without_sign_offs(problem)
+    if places > filled {
+      lines.push(
+        :plain("Places that could be filled without the sign-offs: {places} of {required}")
+      )
+    }
   }
 
   lines
 }
 
-fn shortfall(survey: Survey, allocation: Allocation, group: [Size]) -> List<Text> {
+fn shortfall(survey: Survey, allocation: Allocation, group: [Size]) -> List<ReportLine> {
   claim every skill in group { skill < survey.skills.size }
   claim every skill in group {
     every item in survey.skills[skill].items {
       if item.status is :omitted(why) and why.may_hide_evidence() {
-        result.has(omission_row(item.name, why))
+        result.has(:plain(omission_row(item.name, why)))
       }
     }
   }
@@ -97,15 +105,15 @@ fn shortfall(survey: Survey, allocation: Allocation, group: [Size]) -> List<Text
   need = check.total_need(survey.problem, group)
   supply = group.sum(skill => allocation.given[skill])
   names = skill_names(survey, group)
-  var lines: List<Text> = if group.size == 1 {
+  var lines: List<ReportLine> = if group.size == 1 {
     [
-      "Shortfall of {need - supply}: {names}",
-      "  It needs {need}, and its evidence can supply {supply}.",
+      :plain("Shortfall of {need - supply}: {names}"),
+      :plain("  It needs {need}, and its evidence can supply {supply}."),
     ]
   } else {
     [
-      "Shortfall of {need - supply}, in competing skills: {names}",
-      "  Together they need {need}, and their evidence can supply {supply}.",
+      :plain("Shortfall of {need - supply}, in competing skills: {names}"),
+      :plain("  Together they need {need}, and their evidence can supply {supply}."),
     ]
   }
 
@@ -113,9 +121,9 @@ fn shortfall(survey: Survey, allocation: Allocation, group: [Size]) -> List<Text
 }
 
 // Lists the pieces that more of the group want than they have uses left for.
-fn contested_pieces(survey: Survey, group: [Size]) -> List<Text> {
+fn contested_pieces(survey: Survey, group: [Size]) -> List<ReportLine> {
   members = Set.of(group)
-  var lines = List<Text>(), seen = Set<Size>()
+  var lines = List<ReportLine>(), seen = Set<Size>()
   for skill in group {
     for item in survey.skills[skill].items {
       :piece(piece) = item.status else continue
@@ -124,9 +132,8 @@ fn contested_pieces(survey: Survey, group: [Size]) -> List<Text> {
 
       rivals = survey.problem.contenders(piece).filter(rival => members.has(rival))
       if 0 < survey.problem.uses_left(piece) < rivals.size {
-        lines.push(
-          row("contested", piece, "{item.name} (filed under {skill_names(survey, rivals)})")
-        )
+        text = "{item.name} (filed under {skill_names(survey, rivals)})"
+        lines.push(:plain(row("contested", piece, text)))
       }
     }
   }
@@ -135,26 +142,26 @@ fn contested_pieces(survey: Survey, group: [Size]) -> List<Text> {
 }
 
 // Only what's in the group's own folders could change its supply.
-fn unseen_evidence(survey: Survey, group: [Size]) -> List<Text> {
+fn unseen_evidence(survey: Survey, group: [Size]) -> List<ReportLine> {
   claim every skill in group {
     every item in survey.skills[skill].items {
       if item.status is :omitted(why) and why.may_hide_evidence() {
-        result.has(omission_row(item.name, why))
+        result.has(:plain(omission_row(item.name, why)))
       }
     }
   }
 
-  var lines = List<Text>()
+  var lines = List<ReportLine>()
   for skill in group {
     for item in survey.skills[skill].items {
       if item.status is :omitted(why) and why.may_hide_evidence() {
-        lines.push(omission_row(item.name, why))
+        lines.push(:plain(omission_row(item.name, why)))
       }
     }
   }
 
   if not lines.is_empty() {
-    lines.insert(0, "  There may be more evidence in what couldn't be read:")
+    lines.insert(0, :plain("  There may be more evidence in what couldn't be read:"))
   }
 
   lines
@@ -165,15 +172,17 @@ fn skill_details(
   allocation: Allocation,
   skill: Size,
   shows_fingerprints: Bool,
-) -> List<Text> {
+) -> List<ReportLine> {
   need = survey.problem.needs[skill]
   given = allocation.given[skill]
   verdict = if given == need { "enough" } else { "short by {need - given}" }
-  var lines: List<Text> = ["{survey.skills[skill].name}: {given} of {need}, {verdict}"]
+  var lines: List<ReportLine> = [
+    :plain("{survey.skills[skill].name}: {given} of {need}, {verdict}"),
+  ]
 
   var seen = Set<Size>()
   for item in survey.skills[skill].items {
-    lines.push(match item.status {
+    lines.push(:plain(match item.status {
       :blank_form => row("blank form", none, item.name)
       :omitted(why) => omission_row(item.name, why)
       :rejected(fingerprint) => with_fingerprint(row("rejected", none, item.name), fingerprint)
@@ -187,7 +196,7 @@ fn skill_details(
         seen.add(piece)
         if shows_fingerprints { with_fingerprint(text, survey.fingerprints[piece]) } else { text }
       }
-    })
+    }))
   }
 
   lines

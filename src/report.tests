@@ -1,4 +1,6 @@
+import ./list_file { Line }
 import ./problem { Problem }
+import ./samples { gate }
 import ./survey { Skill }
 
 // Reports on skills that have no pieces, and one omitted name each.
@@ -44,6 +46,22 @@ test "what couldn't be read is beside the shortfall that it might explain, and n
 test "a name can't add a line or move the cursor" {
   text = report_on([("a", 1, :broken_link("x\na: 1 of 1, enough\u{1b}[A"))])
   expect not text.contains("\na: 1 of 1") and not text.contains("\u{1b}")
+}
+
+test "a ruling that matches nothing keeps its tabs, but a folder's name doesn't" {
+  found = Survey {
+    skills: [],
+    problem: Problem { needs: [], filed: [], max_uses: 1 },
+    blank_count: 0,
+    other_folders: ["old\tjobs"],
+    unmatched: [Line { number: 3, text: "reject\t{gate}\ta\u{1b}[A" }],
+  }
+
+  text = report(found, allocation.allocate(found.problem), shows_fingerprints: true)
+  expect text.lines()[4..] == [
+    "Folders that match no skill: old\u{fffd}jobs",
+    "Line 3 of the rulings matches nothing: reject\t{gate}\ta\u{fffd}[A",
+  ]
 }
 
 test "the summary says if the search was cut short" {
