@@ -1,3 +1,4 @@
+// The command: reads what the options name, has it assessed or signed, and prints the report.
 import cli
 import file_changes { Snapshot }
 import io
